@@ -1,0 +1,3 @@
+# Signed In Devices
+
+An HTTP service that keeps people signed in on their devices. SPEC.md says what it's for.
