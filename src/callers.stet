@@ -2,15 +2,43 @@
 import error
 import server/auth
 import server/config
+import server/credentials
 import server/http { SignedIn }
 import server/verbs
+import ./session { Reason }
+import ./tokens { Signer, Token }
 
-// What a request's bearer token turned out to be.
-pub type Bearer = application
+// What a request's bearer token turned out to be. For a device, that only means that this service
+// signed it. Whether it still counts depends on its session.
+pub type Bearer = application | device(Token)
 
-pub fn sign_in(request: http.SignInRequest, app_token: config.Tokens) -> auth.SignIn<Bearer> {
-  evidence = auth.verify_token(request.bearer(), app_token)
-  auth.by_proof_lookup_with_id(evidence, _ => :found(Bearer.application, 0), _ => "application")
+pub fn sign_in(
+  request: http.SignInRequest,
+  app_token: config.Tokens,
+  signer: Signer,
+) -> auth.SignIn<Bearer> {
+  if auth.verify_token(request.bearer(), app_token) is some(evidence) {
+    return known(evidence, :application)
+  }
+
+  given = request.bearer() else return :unknown
+  verified = signer.verify(credentials.any_credential_text(given)) catch e {
+    return auth.key_unavailable(e)
+  }
+
+  (token, evidence) = verified else return :bad
+  known(evidence, :device(token))
+}
+
+fn known(evidence: auth.Proof, bearer: Bearer) -> auth.SignIn<Bearer> {
+  auth.by_proof_lookup_with_id(evidence, _ => :found(copy bearer, 0), account_id)
+}
+
+fn account_id(bearer: Bearer) -> Text {
+  match bearer {
+    :application => "application"
+    :device(token) => "session:{token.session_id}"
+  }
 }
 
 // The application's own server, which has checked a person's password or the like.
@@ -24,6 +52,25 @@ pub Application is verbs.Caller<Bearer> {
   }
 }
 
+// Someone who has a renewal token, which may be spent.
+pub check Renewer { pub readonly by: SignedIn<Bearer>, pub readonly token: Token }
+
+pub Renewer is verbs.Caller<Bearer> {
+  checks = ["renewal token"]
+  fn admit(take by: SignedIn<Bearer>, _given: (), edit _tx: verbs.NoDatabase) -> Renewer {
+    :device(token) = copy by.id else fail wrong_kind()
+    Renewer { by, token }
+  }
+}
+
 fn wrong_kind() -> error.Error {
   error.new(401, "This route takes another kind of token.", code: "wrong_kind_of_token")
+}
+
+pub fn unknown_session() -> error.Error {
+  error.new(401, "There is no such session. Sign in again.", code: "unknown_session")
+}
+
+pub fn session_ended(reason: Reason) -> error.Error {
+  error.new(401, "This session has ended. Sign in again.", code: "{reason}")
 }

@@ -3,7 +3,11 @@ import json
 import server/scenarios { Reply, TestClient, anonymous }
 
 pub const app_token = "the-application's-token-in-tests"
-pub const secrets: List<Str> = ["APP_TOKEN=the-application's-token-in-tests"]
+
+pub const secrets: List<Str> = [
+  "APP_TOKEN={app_token}",
+  "TOKEN_KEY=the-key-that-signs-tokens-in-these-tests",
+]
 
 pub fn bearing(token: Str) -> TestClient {
   anonymous().with_header("authorization", "Bearer {token}")
@@ -12,4 +16,13 @@ pub fn bearing(token: Str) -> TestClient {
 pub fn sign_in(user: Str, device: Str = "phone") -> Reply {
   bearing(app_token)
     .post("/sessions", json.object().put("user", user).put("device", device).finish())
+}
+
+// Presents the renewal token that came in an earlier reply.
+pub fn renew(grant: Reply) -> Reply { bearing(grant.text_at("renewal_token")).post("/renew", "") }
+
+// Returns the code of a reply that has to be a 401.
+pub fn refusal(reply: Reply) -> Text {
+  expect reply.status() == 401
+  reply.text_at("error")
 }

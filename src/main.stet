@@ -8,8 +8,9 @@ import server/config
 import server/http
 import server/saved_state
 import ./callers { Bearer }
-import ./routes
+import ./routes { Service }
 import ./state { database }
+import ./tokens { Signer }
 
 fn add_routes(edit router: http.Router<Bearer>) {
   routes.add_routes(edit router)
@@ -21,17 +22,18 @@ fn main() {
   host = settings.host("HOST") else "127.0.0.1"
   port = settings.port("PORT") else 8080
   app_token = config.token_from_env("APP_TOKEN", "application")
+  signer = Signer.from_settings()
   http_config = http.Config { max_body: 65_536 }
 
   // Check the settings first, since opening the data may upgrade it, and that can't be undone.
   http_config.validate(host)
-  with saved_state.Store = database.open() {
+  with saved_state.Store = database.open(), settings.Given = settings.give(Service { signer }) {
     cores.each(config.core_count(port), _ => {
       http.serve(
         host,
         port,
         http_config,
-        request => callers.sign_in(request, app_token),
+        request => callers.sign_in(request, app_token, signer),
         http.coded_errors,
         add_routes,
         store: database.upkeep(),

@@ -1,6 +1,6 @@
 // These tests run the real server on a simulated network, disk and clock.
-import server/scenarios { anonymous, kill, start, stored_rows }
-import ./clients { bearing, secrets, sign_in }
+import server/scenarios { anonymous, checkpoint, count_writes_containing, kill, start, stored_rows }
+import ./clients { app_token, bearing, refusal, renew, secrets, sign_in }
 
 with scenarios
 
@@ -12,7 +12,7 @@ test "the application starts a session, which survives a crash" {
     expect grant.status() == 201 and grant.text_at("user") == "ann"
     kill()
     start([])
-    expect stored_rows("sessions").size == 1
+    expect renew(grant).text_at("session_id") == grant.text_at("session_id")
   })
 }
 
@@ -31,6 +31,80 @@ test "a user and a device have names of 1 to 256 bytes" {
     expect sign_in(longest, longest).status() == 201
     for bad in ["", "{longest}x"] {
       expect sign_in(bad, "phone").status() == 400 and sign_in("ann", bad).status() == 400
+    }
+  })
+}
+
+test "each renewal gives a new token" {
+  with_server(() => {
+    var grant = sign_in("ann"), seen = Set<Text>()
+    for _ in 0..12 {
+      expect not seen.has(grant.text_at("renewal_token"))
+      expect grant.header("cache-control").contains("no-store")
+      seen.add(grant.text_at("renewal_token"))
+      grant = renew(grant)
+    }
+  })
+}
+
+test "an older token ends its whole chain for good, and no other" {
+  with_server(() => {
+    laptop = sign_in("ann", "laptop")
+    first = sign_in("ann", "phone")
+    third = renew(renew(first))
+    expect refusal(renew(first)) == "token_reused"
+    kill()
+    start([])
+    expect refusal(renew(third)) == "token_reused"
+    expect renew(laptop).status() == 200
+  })
+}
+
+test "a made-up token does nothing" {
+  with_server(() => {
+    first = sign_in("ann")
+    current = renew(renew(first))
+    token = current.text_at("renewal_token")
+    (label, _) = first.text_at("renewal_token").cut('.')
+    bos = sign_in("bo")
+    for forged in [
+      copy label,
+      "{label}.",
+      "{label}.{"0".repeat(64)}",
+      token.replace("_2.", "_0."),
+      token.replace("_2.", "_3."),
+      token.replace("_2.", "_02."),
+      copy token[..token.size - 2],
+      bos.text_at("renewal_token").replace(bos.text_at("session_id"), first.text_at("session_id")),
+    ] {
+      expect bearing(forged).post("/renew", "").status() == 401
+    }
+
+    expect renew(current).status() == 200
+  })
+}
+
+test "a token only does its own job" {
+  with_server(() => {
+    device = bearing(sign_in("ann").text_at("renewal_token"))
+    expect refusal(device.post("/sessions", `{"user":"bo","device":"x"}`)) == "wrong_kind_of_token"
+    expect refusal(bearing(app_token).post("/renew", "")) == "wrong_kind_of_token"
+  })
+}
+
+test "no token is saved or logged, even under an idempotency key" {
+  with_server(() => {
+    since = checkpoint()
+    app = bearing(app_token).with_header("idempotency-key", "one")
+    first = app.post("/sessions", `{"user":"ann","device":"ann's phone"}`)
+    expect app.post("/sessions", `{"user":"ann","device":"ann's phone"}`).status() == 409
+    second = renew(first)
+    third = renew(second)
+    expect refusal(renew(first)) == "token_reused"
+    expect count_writes_containing("ann's phone") > 0
+    for grant in [first, second, third] {
+      signature = grant.text_at("renewal_token").last_bytes(64)
+      expect count_writes_containing(signature) == 0 and not since.was_logged(signature)
     }
   })
 }

@@ -1,21 +1,65 @@
 // The HTTP API. README.md describes it for callers.
 import codec
 import json { Json }
-import server/http { Created, Request, Response, Reply }
+import settings
+import server/http { Created, Reply, Request, Response }
 import server/verbs { Verbs }
-import ./callers { Application, Bearer }
-import ./session { DeviceName, Session, User }
+import ./callers { Application, Bearer, Renewer }
+import ./session { DeviceName, Position, Session, User }
 import ./state { database }
+import ./tokens { Signer, Token }
 
-pub fn add_routes(edit router: http.Router<Bearer>) { router.write("POST /sessions", start) }
+// What main reads from the settings for the handlers.
+pub data Service { signer: Signer }
+
+fn service() -> Service { settings.Given<Service>.get() }
+
+pub fn add_routes(edit router: http.Router<Bearer>) {
+  router.write("POST /sessions", start)
+  router.write("POST /renew", renew)
+}
+
+// A change can't use the key, so these are signed before it, and only sent if it allows.
+data Signed { session_id: Text, renewal_token: Text }
+
+fn sign(session_id: Str, position: Position) -> Signed {
+  Signed {
+    session_id,
+    renewal_token: service().signer.sign(Token { purpose: :renewal, session_id, position }),
+  }
+}
+
+data Grant is Json { session_id: Text, user: Text, renewal_token: Text }
+
+fn grant(signed: Signed, session: Session) -> Grant {
+  Grant { session_id: signed.session_id, user: session.user, renewal_token: signed.renewal_token }
+}
 
 data NewSession is Json { user: User, device: DeviceName }
-data Grant is Json { session_id: Text, user: Text }
 
 fn start(app: Application, request: Request, new: NewSession) -> Response {
   id = codec.hex(Random.bytes(16))
+  first = sign(id, 0)
   database.write(request, app.by, (state, tx) => {
-    state.sessions.insert(id, Session(new.user, new.device, tx.now))
-    Created(Grant { session_id: id, user: new.user }).respond()
+    session = Session(new.user, new.device, tx.now)
+    state.sessions.insert(id, session)
+    tx.mark_response_secret()
+    Created(grant(first, session)).respond()
   })
+}
+
+// This isn't a `database.write`, which would discard the ending along with the refusal, and would
+// let an idempotency key answer for a spent token.
+fn renew(caller: Renewer) -> Grant {
+  presented = caller.token
+  replacement = sign(presented.session_id, presented.position + 1)
+  answer = database.change(caller.by, (state, tx) => {
+    state.renew(presented.session_id, presented.position, tx.now)
+  })
+
+  (renewal, session) = answer else fail callers.unknown_session()
+  match renewal {
+    :replaced => grant(replacement, session)
+    :refused(reason) => fail callers.session_ended(reason)
+  }
 }

@@ -1,0 +1,55 @@
+// A token names a session and a position in its chain, and is signed with TOKEN_KEY:
+//
+//     renewal_SESSION_POSITION.SIGNATURE
+//
+// So no token is stored. A replacement can be made again for a retry, and a spent token is
+// recognized however long the chain has grown.
+import codec
+import error
+import keys { Key }
+import settings
+import server/auth
+import ./session { Position }
+
+pub type Purpose = renewal
+
+// What a token says.
+pub data Token { purpose: Purpose, session_id: Text, position: Position }
+
+pub type Signer { key: Key }
+
+pub fn Signer.from_settings() -> Signer {
+  key = Keys.get_signing_key("TOKEN_KEY") else fail settings.invalid("TOKEN_KEY", "it isn't set")
+  if not keys.has_min_size(key, 32) { fail settings.invalid("TOKEN_KEY", "it needs 32 bytes") }
+  Signer { key }
+}
+
+// The same token always gets the same text.
+pub fn Signer.sign(self, token: Token) -> Text {
+  label = token.label()
+  :ok(signature) = Keys.sign(@key, label) else fail error.unavailable("couldn't sign a token")
+  "{label}.{codec.hex(signature)}"
+}
+
+// Returns what the text says, unless it isn't a token that was signed with this key.
+pub fn Signer.verify(self, text: Str) -> (Token, auth.Proof)? {
+  (label, signature) = text.cut('.')
+  evidence = try auth.verify_mac("TOKEN_KEY", @key, label, try codec.from_hex(try signature))
+  (try parse_label(label), evidence)
+}
+
+fn Token.label(self) -> Text { "{@purpose.name}_{@session_id}_{@position}" }
+
+fn parse_label(label: Str) -> Token? {
+  [purpose, session_id, position] = label.split('_').list() else return none
+  Token {
+    purpose: try Purpose.from_name(purpose),
+    session_id,
+    position: try Position.of(try position.to_int()),
+  }
+}
+
+test "a label reads back" (purpose: Purpose, id: [u8; 16], position: Position) {
+  token = Token { purpose, session_id: codec.hex(id), position }
+  expect parse_label(token.label()) == token
+}
