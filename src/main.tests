@@ -1,5 +1,8 @@
 // These tests run the real server on a simulated network, disk and clock.
-import server/scenarios { anonymous, checkpoint, count_writes_containing, kill, start, stored_rows }
+import tasks
+import server/scenarios {
+  power_loss, wait, anonymous, checkpoint, count_writes_containing, kill, start, stored_rows,
+}
 import ./clients { app_token, bearing, refusal, renew, secrets, sign_in }
 
 with scenarios
@@ -105,6 +108,60 @@ test "no token is saved or logged, even under an idempotency key" {
     for grant in [first, second, third] {
       signature = grant.text_at("renewal_token").last_bytes(64)
       expect count_writes_containing(signature) == 0 and not since.was_logged(signature)
+    }
+  })
+}
+
+test "a retry gets exactly the same reply, even after a power failure" {
+  with_server(() => {
+    first = sign_in("ann")
+    second = renew(first)
+    power_loss()
+    start([])
+    wait(20s)
+    expect renew(first).body == second.body
+    expect renew(second).status() == 200
+  })
+}
+
+test "a late retry ends the chain, whatever its idempotency key" {
+  with_server(() => {
+    device = bearing(sign_in("ann").text_at("renewal_token")).with_header("idempotency-key", "one")
+    second = device.post("/renew", "")
+    wait(20s)
+    expect device.post("/renew", "").body == second.body
+    wait(11s)
+    expect refusal(device.post("/renew", "")) == "token_reused"
+    expect refusal(renew(second)) == "token_reused"
+  })
+}
+
+test "with no grace period, no retry is forgiven" {
+  scenarios.run(main, settings: secrets + ["GRACE_PERIOD=0"], () => {
+    first = sign_in("ann")
+    expect renew(first).status() == 200
+    expect refusal(renew(first)) == "token_reused"
+  })
+}
+
+test "tabs that renew at the same time all get the same replacement" {
+  with_server(() => {
+    first = sign_in("ann")
+    replies = simulate(only: [], () => tasks.map_index(3, _ => renew(first)))
+    expect replies.all(reply => reply.body == replies[0].body)
+    expect renew(replies[0]).status() == 200
+  })
+}
+
+test "when a copy races the owner's next renewal, the chain never forks" {
+  with_server(() => {
+    first = sign_in("ann")
+    second = renew(first)
+    (owner, thief) = simulate(only: [], () => tasks.all(() => renew(second), () => renew(first)))
+    if thief.status() == 200 {
+      expect thief.body == second.body and renew(owner).status() == 200
+    } else {
+      expect refusal(thief) == "token_reused" and refusal(renew(owner)) == "token_reused"
     }
   })
 }

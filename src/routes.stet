@@ -5,12 +5,13 @@ import settings
 import server/http { Created, Reply, Request, Response }
 import server/verbs { Verbs }
 import ./callers { Application, Bearer, Renewer }
+import ./policy { Policy }
 import ./session { DeviceName, Position, Session, User }
 import ./state { database }
 import ./tokens { Signer, Token }
 
 // What main reads from the settings for the handlers.
-pub data Service { signer: Signer }
+pub data Service { signer: Signer, policy: Policy }
 
 fn service() -> Service { settings.Given<Service>.get() }
 
@@ -53,13 +54,14 @@ fn start(app: Application, request: Request, new: NewSession) -> Response {
 fn renew(caller: Renewer) -> Grant {
   presented = caller.token
   replacement = sign(presented.session_id, presented.position + 1)
+  policy = service().policy
   answer = database.change(caller.by, (state, tx) => {
-    state.renew(presented.session_id, presented.position, tx.now)
+    state.renew(presented.session_id, presented.position, tx.now, policy)
   })
 
   (renewal, session) = answer else fail callers.unknown_session()
   match renewal {
-    :replaced => grant(replacement, session)
+    :replaced | :repeated => grant(replacement, session)
     :refused(reason) => fail callers.session_ended(reason)
   }
 }

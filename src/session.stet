@@ -1,6 +1,7 @@
 // One device's session, and the decisions about it. Nothing here reads a clock or the store.
 import json { Json }
 import server/store
+import ./policy { Policy }
 
 // The application's own name for a person, compared byte for byte.
 pub type User = Text where 1 <= it.size <= 256
@@ -32,12 +33,25 @@ pub fn Session.new(take user: User, take device: DeviceName, now: Moment) -> Ses
   Session { user, device, started_at: now, renewed_at: now, position: 0, ending: none }
 }
 
-pub type Renewal = replaced | refused(Reason)
+pub type Renewal = replaced | repeated | refused(Reason)
 
 // Answers a device that presents the renewal token at this position.
-pub fn Session.renew(edit self, presented: Position, now: Moment) -> Renewal {
+pub fn Session.renew(edit self, presented: Position, now: Moment, policy: Policy) -> Renewal {
   // Only the current token of a session that hasn't ended is replaced.
   claim (result is :replaced) == (old @ending is none and presented == old @position)
+
+  // Only the latest spent token is forgiven, and only within the grace period.
+  claim (result is :repeated)
+    == (old @ending is none
+      and presented == old @position - 1
+      and old @renewed_at - now < policy.grace
+      and now - old @renewed_at < policy.grace)
+
+  // A retry changes nothing, so it can't stretch the grace period.
+  claim if result is :repeated { self == old self }
+
+  // Whoever is let in is owed the token after theirs, and that's the only one that isn't spent.
+  claim if result is not :refused(_) { @ending is none and @position == presented + 1 }
 
   // A refusal always leaves the session ended, for the reason that it gives.
   claim if result is :refused(reason) { @ending?.reason == reason }
@@ -50,7 +64,14 @@ pub fn Session.renew(edit self, presented: Position, now: Moment) -> Renewal {
     return :replaced
   }
 
+  if presented == @position - 1 and @was_renewed_within(policy.grace, now) { return :repeated }
+
   reason: Reason = if presented < @position { :token_reused } else { :out_of_step }
   @ending = Ending { reason, at: now }
   :refused(reason)
+}
+
+// This counts both ways, so that a clock that's set back by an hour doesn't add an hour to it.
+fn Session.was_renewed_within(self, period: Duration, now: Moment) -> Bool {
+  (now - @renewed_at).abs() < period
 }

@@ -1,6 +1,7 @@
 // The stored sessions, the changes that are made to them, and the rules that every change keeps.
 import server/saved_state { Tx }
 import server/store
+import ./policy { Policy }
 import ./session { Position, Renewal, Session }
 
 pub type State {
@@ -12,12 +13,18 @@ pub State is store.Tables
 pub const database = saved_state.Database<State>.new()
 
 // Returns the answer and the session as it now is, or none if there's no such session.
-pub fn State.renew(edit self, id: Str, presented: Position, now: Moment) -> (Renewal, Session)? {
+pub fn State.renew(
+  edit self,
+  id: Str,
+  presented: Position,
+  now: Moment,
+  policy: Policy,
+) -> (Renewal, Session)? {
   // Whatever token comes back, no other session is touched.
   claim @sessions.differs_only_at(old @sessions, id)
 
   var session = try @sessions.get(id)
-  renewal = session.renew(presented, now)
+  renewal = session.renew(presented, now, policy)
   @sessions.put(id, session)
   (renewal, session)
 }

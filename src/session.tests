@@ -1,0 +1,31 @@
+const limits = Policy { grace: 30s }
+
+fn at(since_start: Duration) -> Moment { Moment.from_seconds(1_800_000_000) + since_start }
+
+// Returns a session whose tokens 0 and 1 are spent, the second of them an hour after it started.
+fn renewed_twice() -> Session {
+  var session = Session("ann", "phone", at(0s))
+  expect session.renew(0, at(1m), limits) is :replaced
+  expect session.renew(1, at(1h), limits) is :replaced
+  session
+}
+
+fn answer(presented: Position, since_start: Duration) -> Renewal {
+  var session = renewed_twice()
+  session.renew(presented, at(since_start), limits)
+}
+
+test "a token's position and timing decide its answer" {
+  expect answer(2, 1h) == :replaced
+  expect answer(1, 1h) == :repeated
+  expect answer(1, 1h + 29_999ms) == :repeated
+  expect answer(1, 1h + 30s) == :refused(:token_reused)
+  expect answer(0, 1h) == :refused(:token_reused)
+  expect answer(3, 1h) == :refused(:out_of_step)
+}
+
+test "a clock that's set back doesn't hold the grace period open" {
+  expect answer(1, 1h - 1s) == :repeated
+  expect answer(1, 30m) == :refused(:token_reused)
+  expect answer(2, 30m) == :replaced
+}
