@@ -6,15 +6,17 @@ import settings
 import system
 import server/config
 import server/http
+import server/jobs
 import server/saved_state
 import ./callers { Bearer }
 import ./policy { Policy }
 import ./routes { Service }
-import ./state { database }
+import ./state { database, handle_due }
 import ./tokens { Signer }
 
 fn add_routes(edit router: http.Router<Bearer>) {
   routes.add_routes(edit router)
+  router.background(() => jobs.when_due(database, s => s.sessions.times(it => it.due), handle_due))
   router.health("/healthz", () => true)
 }
 

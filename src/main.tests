@@ -1,7 +1,8 @@
 // These tests run the real server on a simulated network, disk and clock.
 import tasks
 import server/scenarios {
-  power_loss, wait, anonymous, checkpoint, count_writes_containing, kill, start, stored_rows,
+  day, move_clock, power_loss, wait, anonymous, checkpoint, count_writes_containing, kill, start,
+  stored_rows,
 }
 import ./clients { app_token, bearing, refusal, renew, secrets, sign_in }
 
@@ -163,5 +164,44 @@ test "when a copy races the owner's next renewal, the chain never forks" {
     } else {
       expect refusal(thief) == "token_reused" and refusal(renew(owner)) == "token_reused"
     }
+  })
+}
+
+test "a device that keeps renewing is signed out when its lifetime is over" {
+  with_server(() => {
+    first = sign_in("ann")
+    expect first.text_at("renew_before").starts_with("2027-03-15T09:00")
+    expect first.text_at("expires_at").starts_with("2027-05-30T09:00")
+    var grant = copy first
+    for _ in 0..6 {
+      move_clock(day * 13)
+      grant = renew(grant)
+      expect grant.text_at("expires_at") == first.text_at("expires_at")
+    }
+
+    expect grant.text_at("renew_before") == first.text_at("expires_at")
+    move_clock(day * 12)
+    expect refusal(renew(grant)) == "lifetime_over"
+  })
+}
+
+test "an idle session stays ended when the clock is set back" {
+  with_server(() => {
+    grant = sign_in("ann")
+    move_clock(day * 14)
+    wait(5s)
+    move_clock(day * -14)
+    expect refusal(renew(grant)) == "idle"
+  })
+}
+
+test "new settings don't extend a session that has started" {
+  scenarios.run(main, settings: secrets + ["LIFETIME=1h"], () => {
+    first = sign_in("ann")
+    kill()
+    start(["LIFETIME=30d"])
+    second = renew(first)
+    move_clock(1h)
+    expect refusal(renew(second)) == "lifetime_over"
   })
 }

@@ -1,11 +1,26 @@
 // The limits that an operator sets.
 import settings
 
+const day = 24h
+
 pub data Policy {
-  grace: Duration = 30s,  // how long after a renewal its retry is forgiven
+  grace: Duration = 30s,            // how long after a renewal its retry is forgiven
+  idle_limit: Duration = day * 14,  // how long a session lasts without a renewal
+  lifetime: Duration = day * 90,    // how long it lasts at most
 }
 
 pub fn Policy.from_settings() -> Policy {
   usual = Policy {}
-  Policy { grace: settings.duration("GRACE_PERIOD") else usual.grace }
+  Policy {
+    grace: settings.duration("GRACE_PERIOD") else usual.grace,
+    idle_limit: time_limit("IDLE_LIMIT") else usual.idle_limit,
+    lifetime: time_limit("LIFETIME") else usual.lifetime,
+  }
+}
+
+// The upper bound keeps every deadline a date that RFC 3339 can write.
+fn time_limit(name: Literal) -> Duration? {
+  limit = try settings.duration(name)
+  if not (1s <= limit <= day * 36_500) { fail settings.invalid(name, "it must be 1s to 36500d") }
+  limit
 }

@@ -30,10 +30,22 @@ fn sign(session_id: Str, position: Position) -> Signed {
   }
 }
 
-data Grant is Json { session_id: Text, user: Text, renewal_token: Text }
+data Grant is Json {
+  session_id: Text,
+  user: Text,
+  renewal_token: Text,
+  renew_before: Moment,
+  expires_at: Moment,
+}
 
 fn grant(signed: Signed, session: Session) -> Grant {
-  Grant { session_id: signed.session_id, user: session.user, renewal_token: signed.renewal_token }
+  Grant {
+    session_id: signed.session_id,
+    user: session.user,
+    renewal_token: signed.renewal_token,
+    renew_before: session.deadline(),
+    expires_at: session.expires_at,
+  }
 }
 
 data NewSession is Json { user: User, device: DeviceName }
@@ -41,8 +53,9 @@ data NewSession is Json { user: User, device: DeviceName }
 fn start(app: Application, request: Request, new: NewSession) -> Response {
   id = codec.hex(Random.bytes(16))
   first = sign(id, 0)
+  policy = service().policy
   database.write(request, app.by, (state, tx) => {
-    session = Session(new.user, new.device, tx.now)
+    session = Session(new.user, new.device, tx.now, policy)
     state.sessions.insert(id, session)
     tx.mark_response_secret()
     Created(grant(first, session)).respond()

@@ -14,6 +14,8 @@ pub type Position = Int where it >= 0
 
 pub type Reason is Json =
   | token_reused
+  | idle
+  | lifetime_over
   | out_of_step  // A token was ahead of its chain, as after the data is restored from a backup.
 
 pub data Ending { reason: Reason, at: Moment }
@@ -24,43 +26,88 @@ pub type Session {
   pub readonly started_at: Moment,
   pub readonly renewed_at: Moment,  // when the current token was first handed out
   pub readonly position: Position,  // of the current token, which is the only one not yet spent
-  pub readonly ending: Ending?,
+  pub readonly idle_at: Moment,     // when it ends unless it's renewed
+  pub readonly expires_at: Moment,  // when it ends regardless
+  pub readonly ending: Ending?,     // This lags behind the deadlines, so ask `ending_by`.
 }
 
 pub Session is store.Row
 
-pub fn Session.new(take user: User, take device: DeviceName, now: Moment) -> Session {
-  Session { user, device, started_at: now, renewed_at: now, position: 0, ending: none }
+pub fn Session.new(
+  take user: User,
+  take device: DeviceName,
+  now: Moment,
+  policy: Policy,
+) -> Session {
+  // A new session's deadlines are the operator's limits, counted from now.
+  claim result.expires_at == now + policy.lifetime and result.idle_at == now + policy.idle_limit
+
+  Session {
+    user,
+    device,
+    started_at: now,
+    renewed_at: now,
+    position: 0,
+    idle_at: now + policy.idle_limit,
+    expires_at: now + policy.lifetime,
+    ending: none,
+  }
 }
+
+pub spec fn Session.is_active(self, now: Moment) -> Bool {
+  @ending is none and now < @idle_at and now < @expires_at
+}
+
+pub fn Session.deadline(self) -> Moment { min(@idle_at, @expires_at) }
+
+// Returns how the session has ended by now, even if that hasn't been saved yet.
+pub fn Session.ending_by(self, now: Moment) -> Ending? {
+  // A session is over exactly when it was ended or has reached a deadline.
+  claim (result is none) == @is_active(now)
+
+  if @ending is not none { return @ending }
+  if now < @deadline() { return none }
+  Ending { reason: if @idle_at < @expires_at { :idle } else { :lifetime_over }, at: @deadline() }
+}
+
+// Records the ending of a session that has reached a deadline, so that it stays ended even if the
+// clock is set back.
+pub fn Session.settle(edit self, now: Moment) { @ending = @ending_by(now) }
 
 pub type Renewal = replaced | repeated | refused(Reason)
 
 // Answers a device that presents the renewal token at this position.
 pub fn Session.renew(edit self, presented: Position, now: Moment, policy: Policy) -> Renewal {
-  // Only the current token of a session that hasn't ended is replaced.
-  claim (result is :replaced) == (old @ending is none and presented == old @position)
+  // Only the current token of an active session is replaced.
+  claim (result is :replaced) == ((old self).is_active(now) and presented == old @position)
 
   // Only the latest spent token is forgiven, and only within the grace period.
   claim (result is :repeated)
-    == (old @ending is none
+    == ((old self).is_active(now)
       and presented == old @position - 1
       and old @renewed_at - now < policy.grace
       and now - old @renewed_at < policy.grace)
 
-  // A retry changes nothing, so it can't stretch the grace period.
+  // A retry changes nothing, so it can't stretch the grace period or the idle limit.
   claim if result is :repeated { self == old self }
 
   // Whoever is let in is owed the token after theirs, and that's the only one that isn't spent.
   claim if result is not :refused(_) { @ending is none and @position == presented + 1 }
 
+  // A renewal starts the idle limit again, and never moves the end of the lifetime.
+  claim if result is :replaced { @renewed_at == now and @idle_at == now + policy.idle_limit }
+  claim @expires_at == old @expires_at
+
   // A refusal always leaves the session ended, for the reason that it gives.
   claim if result is :refused(reason) { @ending?.reason == reason }
 
+  @settle(now)
   if @ending is some(ending) { return :refused(ending.reason) }
 
   if presented == @position {
     @position += 1
     @renewed_at = now
+    @idle_at = now + policy.idle_limit
     return :replaced
   }
 

@@ -5,12 +5,28 @@ import ./policy { Policy }
 import ./session { Position, Renewal, Session }
 
 pub type State {
-  pub sessions: store.Table<Text, Session> = store.Table(),  // by id
+  // by id
+  pub sessions: store.Table<Text, Session, store.InMemory, SessionIndexes> = store.Table(),
 }
 
 pub State is store.Tables
 
 pub const database = saved_state.Database<State>.new()
+
+pub data SessionIndexes { due: store.Due }
+
+SessionIndexes is store.Indexes<Text, Session> {
+  fn add_keys(edit self, _id: Text, session: Session) {
+    if session.ending is none { @due.add(session.deadline()) }
+  }
+}
+
+// The step for a session whose time in the index `due` has come.
+pub fn handle_due(edit state: State, edit tx: Tx, id: Str) {
+  var session = state.sessions.get(id) else panic("a session that's due is there")
+  session.settle(tx.now)
+  state.sessions.put(id, session)
+}
 
 // Returns the answer and the session as it now is, or none if there's no such session.
 pub fn State.renew(
@@ -43,6 +59,17 @@ pub State is saved_state.Stored {
 
     // A session never passes to another person.
     proved require kept_owner
+
+    same_lifetime = sessions.all_changes(before.sessions, (_, earlier, later) => {
+      was = earlier else return true
+      session = later else return true
+      session.expires_at == was.expires_at
+    })
+
+    kept_lifetime = tx.keeps_rule("a session's lifetime is fixed", same_lifetime)
+
+    // Nothing extends a session's total lifetime.
+    proved require kept_lifetime
 
     only_forward = sessions.all_changes(before.sessions, (_, earlier, later) => {
       was = earlier else return true
