@@ -5,7 +5,8 @@ import server/config
 import server/credentials
 import server/http { SignedIn }
 import server/verbs
-import ./session { Reason }
+import ./session { Reason, Session }
+import ./state { State }
 import ./tokens { Signer, Token }
 
 // What a request's bearer token turned out to be. For a device, that only means that this service
@@ -59,7 +60,38 @@ pub Renewer is verbs.Caller<Bearer> {
   checks = ["renewal token"]
   fn admit(take by: SignedIn<Bearer>, _given: (), edit _tx: verbs.NoDatabase) -> Renewer {
     :device(token) = copy by.id else fail wrong_kind()
+    if token.purpose is not :renewal { fail wrong_kind() }
     Renewer { by, token }
+  }
+}
+
+// Someone who has an access token, which may be stale. A handler calls `session` in its own read or
+// change, so that a device that has just been signed out can't do anything more.
+pub check Device { pub readonly by: SignedIn<Bearer>, token: Token }
+
+pub Device is verbs.Caller<Bearer> {
+  checks = ["access token"]
+  fn admit(take by: SignedIn<Bearer>, _given: (), edit _tx: verbs.NoDatabase) -> Device {
+    :device(token) = copy by.id else fail wrong_kind()
+    if token.purpose is not :access { fail wrong_kind() }
+    Device { by, token }
+  }
+}
+
+// Returns the device's own session and its id, or fails with 401 if its token no longer works.
+pub fn Device.session(self, state: State, now: Moment) -> (Text, Session) {
+  // A device only ever acts as its own session, while that's active.
+  claim if succeeds {
+    result.0 == @token.session_id
+      and state.sessions.row(result.0) == result.1
+      and result.1.is_active(now)
+  }
+
+  session = state.sessions.get(@token.session_id) else fail unknown_session()
+  match session.access(@token.position, now) {
+    :allowed => (copy @token.session_id, session)
+    :expired => fail error.new(401, "This token is out of date. Renew it.", code: "access_expired")
+    :ended(reason) => fail session_ended(reason)
   }
 }
 

@@ -26,3 +26,6 @@ pub fn refusal(reply: Reply) -> Text {
   expect reply.status() == 401
   reply.text_at("error")
 }
+
+// A client that has the access token from an earlier reply.
+pub fn using(grant: Reply) -> TestClient { bearing(grant.text_at("access_token")) }

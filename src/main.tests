@@ -4,7 +4,7 @@ import server/scenarios {
   day, move_clock, power_loss, wait, anonymous, checkpoint, count_writes_containing, kill, start,
   stored_rows,
 }
-import ./clients { app_token, bearing, refusal, renew, secrets, sign_in }
+import ./clients { app_token, bearing, refusal, renew, secrets, sign_in, using }
 
 with scenarios
 
@@ -78,6 +78,7 @@ test "a made-up token does nothing" {
       token.replace("_2.", "_0."),
       token.replace("_2.", "_3."),
       token.replace("_2.", "_02."),
+      first.text_at("access_token").replace("access_", "renewal_"),
       copy token[..token.size - 2],
       bos.text_at("renewal_token").replace(bos.text_at("session_id"), first.text_at("session_id")),
     ] {
@@ -90,9 +91,19 @@ test "a made-up token does nothing" {
 
 test "a token only does its own job" {
   with_server(() => {
-    device = bearing(sign_in("ann").text_at("renewal_token"))
-    expect refusal(device.post("/sessions", `{"user":"bo","device":"x"}`)) == "wrong_kind_of_token"
-    expect refusal(bearing(app_token).post("/renew", "")) == "wrong_kind_of_token"
+    grant = sign_in("ann")
+    app = bearing(app_token)
+    renewer = bearing(grant.text_at("renewal_token"))
+    for reply in [
+      renewer.post("/sessions", `{"user":"bo","device":"x"}`),
+      using(grant).post("/sessions", `{"user":"bo","device":"x"}`),
+      app.post("/renew", ""),
+      using(grant).post("/renew", ""),
+      app.get("/session"),
+      renewer.get("/session"),
+    ] {
+      expect refusal(reply) == "wrong_kind_of_token"
+    }
   })
 }
 
@@ -107,8 +118,10 @@ test "no token is saved or logged, even under an idempotency key" {
     expect refusal(renew(first)) == "token_reused"
     expect count_writes_containing("ann's phone") > 0
     for grant in [first, second, third] {
-      signature = grant.text_at("renewal_token").last_bytes(64)
-      expect count_writes_containing(signature) == 0 and not since.was_logged(signature)
+      for name in ["renewal_token", "access_token"] {
+        signature = grant.text_at(name).last_bytes(64)
+        expect count_writes_containing(signature) == 0 and not since.was_logged(signature)
+      }
     }
   })
 }
@@ -203,5 +216,29 @@ test "new settings don't extend a session that has started" {
     second = renew(first)
     move_clock(1h)
     expect refusal(renew(second)) == "lifetime_over"
+  })
+}
+
+test "an access token names its user for 15 minutes, or until it's replaced" {
+  with_server(() => {
+    first = sign_in("ann")
+    expect first.text_at("access_expires_at").starts_with("2027-03-01T09:15")
+    move_clock(14m)
+    expect using(first).get("/session").text_at("user") == "ann"
+    move_clock(1m)
+    expect refusal(using(first).get("/session")) == "access_expired"
+
+    second = renew(first)
+    expect refusal(using(first).get("/session")) == "access_expired"
+    expect using(second).get("/session").text_at("session_id") == first.text_at("session_id")
+  })
+}
+
+test "an access token stops working as soon as its chain ends" {
+  with_server(() => {
+    first = sign_in("ann")
+    third = renew(renew(first))
+    expect refusal(renew(first)) == "token_reused"
+    expect refusal(using(third).get("/session")) == "token_reused"
   })
 }

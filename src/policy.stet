@@ -3,6 +3,9 @@ import settings
 
 const day = 24h
 
+// How long an access token works. It's short, since using a copy of one isn't noticed.
+pub const access_period = 15m
+
 pub data Policy {
   grace: Duration = 30s,            // how long after a renewal its retry is forgiven
   idle_limit: Duration = day * 14,  // how long a session lasts without a renewal

@@ -4,7 +4,7 @@ import json { Json }
 import settings
 import server/http { Created, Reply, Request, Response }
 import server/verbs { Verbs }
-import ./callers { Application, Bearer, Renewer }
+import ./callers { Application, Bearer, Device, Renewer }
 import ./policy { Policy }
 import ./session { DeviceName, Position, Session, User }
 import ./state { database }
@@ -18,15 +18,18 @@ fn service() -> Service { settings.Given<Service>.get() }
 pub fn add_routes(edit router: http.Router<Bearer>) {
   router.write("POST /sessions", start)
   router.write("POST /renew", renew)
+  router.read("GET /session", identify)
 }
 
 // A change can't use the key, so these are signed before it, and only sent if it allows.
-data Signed { session_id: Text, renewal_token: Text }
+data Signed { session_id: Text, renewal_token: Text, access_token: Text }
 
 fn sign(session_id: Str, position: Position) -> Signed {
+  signer = service().signer
   Signed {
     session_id,
-    renewal_token: service().signer.sign(Token { purpose: :renewal, session_id, position }),
+    renewal_token: signer.sign(Token { purpose: :renewal, session_id, position }),
+    access_token: signer.sign(Token { purpose: :access, session_id, position }),
   }
 }
 
@@ -35,6 +38,8 @@ data Grant is Json {
   user: Text,
   renewal_token: Text,
   renew_before: Moment,
+  access_token: Text,
+  access_expires_at: Moment,
   expires_at: Moment,
 }
 
@@ -44,6 +49,8 @@ fn grant(signed: Signed, session: Session) -> Grant {
     user: session.user,
     renewal_token: signed.renewal_token,
     renew_before: session.deadline(),
+    access_token: signed.access_token,
+    access_expires_at: session.access_expires_at(),
     expires_at: session.expires_at,
   }
 }
@@ -77,4 +84,12 @@ fn renew(caller: Renewer) -> Grant {
     :replaced | :repeated => grant(replacement, session)
     :refused(reason) => fail callers.session_ended(reason)
   }
+}
+
+data Identity is Json { session_id: Text, user: Text }
+
+fn identify(device: Device, request: Request) -> Identity {
+  now = Clock.now()
+  (session_id, own) = database.read(request, state => device.session(state, now))
+  Identity { session_id, user: own.user }
 }

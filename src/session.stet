@@ -1,7 +1,7 @@
 // One device's session, and the decisions about it. Nothing here reads a clock or the store.
 import json { Json }
 import server/store
-import ./policy { Policy }
+import ./policy { Policy, access_period }
 
 // The application's own name for a person, compared byte for byte.
 pub type User = Text where 1 <= it.size <= 256
@@ -117,6 +117,28 @@ pub fn Session.renew(edit self, presented: Position, now: Moment, policy: Policy
   @ending = Ending { reason, at: now }
   :refused(reason)
 }
+
+pub type Access = allowed | expired | ended(Reason)
+
+// Answers a device that presents the access token at this position. A stale one ends nothing, since
+// a request may have been on its way during a renewal.
+pub fn Session.access(self, presented: Position, now: Moment) -> Access {
+  // Only the newest access token of an active session works, and only for 15 minutes.
+  claim (result is :allowed)
+    == (@is_active(now)
+      and presented == @position
+      and @renewed_at - now < 15m
+      and now - @renewed_at < 15m)
+
+  if @ending_by(now) is some(ending) { return :ended(ending.reason) }
+  if presented == @position and @was_renewed_within(access_period, now) {
+    :allowed
+  } else {
+    :expired
+  }
+}
+
+pub fn Session.access_expires_at(self) -> Moment { min(@renewed_at + access_period, @deadline()) }
 
 // This counts both ways, so that a clock that's set back by an hour doesn't add an hour to it.
 fn Session.was_renewed_within(self, period: Duration, now: Moment) -> Bool {

@@ -1,6 +1,6 @@
 // A token names a session and a position in its chain, and is signed with TOKEN_KEY:
 //
-//     renewal_SESSION_POSITION.SIGNATURE
+//     PURPOSE_SESSION_POSITION.SIGNATURE
 //
 // So no token is stored. A replacement can be made again for a retry, and a spent token is
 // recognized however long the chain has grown.
@@ -11,7 +11,8 @@ import settings
 import server/auth
 import ./session { Position }
 
-pub type Purpose = renewal
+// A device gets one of each. The access token is for every request but a renewal.
+pub type Purpose = renewal | access
 
 // What a token says.
 pub data Token { purpose: Purpose, session_id: Text, position: Position }
