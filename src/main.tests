@@ -100,6 +100,8 @@ test "a token only does its own job" {
       app.post("/renew", ""),
       using(grant).post("/renew", ""),
       app.get("/session"),
+      app.get("/sessions"),
+      renewer.get("/sessions"),
       renewer.get("/session"),
     ] {
       expect refusal(reply) == "wrong_kind_of_token"
@@ -240,5 +242,51 @@ test "an access token stops working as soon as its chain ends" {
     third = renew(renew(first))
     expect refusal(renew(first)) == "token_reused"
     expect refusal(using(third).get("/session")) == "token_reused"
+  })
+}
+
+test "a person sees their own sessions, and why each one ended" {
+  with_server(() => {
+    _ = sign_in("ann", "old tablet")
+    move_clock(day * 15)
+    wait(5s)
+    stolen = sign_in("ann", "phone")
+    _ = renew(renew(stolen))
+    _ = renew(stolen)
+    laptop = sign_in("ann", "laptop")
+    wait(1s)
+    _ = sign_in("ann", "new phone")
+    others = sign_in("anna", "anna's phone")
+
+    seen = using(laptop).get("/sessions")
+    expect seen.int_at("active.size") == 2 and seen.int_at("ended.size") == 2
+    expect seen.text_at("active.0.device") == "new phone"
+    expect seen.json_at("active.0.is_current") == "false"
+    expect seen.text_at("active.1.id") == laptop.text_at("session_id")
+    expect seen.json_at("active.1.is_current") == "true"
+    expect seen.text_at("ended.0.device") == "phone"
+    expect seen.text_at("ended.0.reason") == "token_reused"
+    expect seen.text_at("ended.1.reason") == "idle"
+    expect seen.text_at("ended.1.ended_at").starts_with("2027-03-15T09:00")
+
+    annas = using(others).get("/sessions")
+    expect annas.int_at("active.size") == 1 and annas.int_at("ended.size") == 0
+    expect refusal(using(stolen).get("/sessions")) == "token_reused"
+  })
+}
+
+test "a long history comes in pages, whose cursor is no use to anyone else" {
+  with_server(() => {
+    for _ in 0..52 { _ = sign_in("ann") }
+    move_clock(day * 15)
+    wait(5s)
+    ann = using(sign_in("ann"))
+    first = ann.get("/sessions")
+    rest = "/sessions?from={first.text_at("next")}"
+    second = ann.get(rest)
+    expect first.int_at("ended.size") == 50 and second.int_at("ended.size") == 2
+    expect second.json_at("next") == "null" and second.int_at("active.size") == 1
+    expect [0, 1].all(i => not first.contains(second.text_at("ended.{i}.id")))
+    expect using(sign_in("bo")).get(rest).int_at("ended.size") == 0
   })
 }

@@ -5,6 +5,7 @@ import settings
 import server/http { Created, Reply, Request, Response }
 import server/verbs { Verbs }
 import ./callers { Application, Bearer, Device, Renewer }
+import ./listing { Listing }
 import ./policy { Policy }
 import ./session { DeviceName, Position, Session, User }
 import ./state { database }
@@ -19,6 +20,7 @@ pub fn add_routes(edit router: http.Router<Bearer>) {
   router.write("POST /sessions", start)
   router.write("POST /renew", renew)
   router.read("GET /session", identify)
+  router.read("GET /sessions", list)
 }
 
 // A change can't use the key, so these are signed before it, and only sent if it allows.
@@ -92,4 +94,14 @@ fn identify(device: Device, request: Request) -> Identity {
   now = Clock.now()
   (session_id, own) = database.read(request, state => device.session(state, now))
   Identity { session_id, user: own.user }
+}
+
+data Wanted is http.Query { from: Text = "" }
+
+fn list(device: Device, request: Request, wanted: Wanted) -> Listing {
+  now = Clock.now()
+  database.read(request, state => {
+    (own_id, own) = device.session(state, now)
+    listing.list(state, own.user, own_id, wanted.from, now)
+  })
 }

@@ -13,12 +13,26 @@ pub State is store.Tables
 
 pub const database = saved_state.Database<State>.new()
 
-pub data SessionIndexes { due: store.Due }
+pub data SessionIndexes {
+  open: store.Index<Text>,               // those with no saved ending, by user
+  history: store.Index<(Text, Moment)>,  // the others, by user and by when they ended
+  due: store.Due,
+}
 
 SessionIndexes is store.Indexes<Text, Session> {
   fn add_keys(edit self, _id: Text, session: Session) {
-    if session.ending is none { @due.add(session.deadline()) }
+    if session.ending is some(ending) {
+      @history.add((session.user, ending.at))
+    } else {
+      @open.add(session.user)
+      @due.add(session.deadline())
+    }
   }
+}
+
+// Returns the user's sessions that have no saved ending. Some may have just reached a deadline.
+pub fn State.open_sessions(self, user: Str) -> List<(Text, Session)> {
+  @sessions.all_with_key(it => it.open, user).to_list()
 }
 
 // The step for a session whose time in the index `due` has come.
