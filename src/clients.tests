@@ -29,3 +29,7 @@ pub fn refusal(reply: Reply) -> Text {
 
 // A client that has the access token from an earlier reply.
 pub fn using(grant: Reply) -> TestClient { bearing(grant.text_at("access_token")) }
+
+pub fn end(by: Reply, target: Reply) -> Reply {
+  using(by).delete("/sessions/{target.text_at("session_id")}")
+}

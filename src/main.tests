@@ -1,10 +1,10 @@
 // These tests run the real server on a simulated network, disk and clock.
 import tasks
 import server/scenarios {
-  day, move_clock, power_loss, wait, anonymous, checkpoint, count_writes_containing, kill, start,
-  stored_rows,
+  day, move_clock, power_loss, set_disk_fault, wait, anonymous, checkpoint, count_writes_containing,
+  kill, start, stored_rows,
 }
-import ./clients { app_token, bearing, refusal, renew, secrets, sign_in, using }
+import ./clients { app_token, bearing, end, refusal, renew, secrets, sign_in, using }
 
 with scenarios
 
@@ -100,6 +100,8 @@ test "a token only does its own job" {
       app.post("/renew", ""),
       using(grant).post("/renew", ""),
       app.get("/session"),
+      app.delete("/sessions/{grant.text_at("session_id")}"),
+      renewer.delete("/sessions/{grant.text_at("session_id")}"),
       app.get("/sessions"),
       renewer.get("/sessions"),
       renewer.get("/session"),
@@ -288,5 +290,62 @@ test "a long history comes in pages, whose cursor is no use to anyone else" {
     expect second.json_at("next") == "null" and second.int_at("active.size") == 1
     expect [0, 1].all(i => not first.contains(second.text_at("ended.{i}.id")))
     expect using(sign_in("bo")).get(rest).int_at("ended.size") == 0
+  })
+}
+
+test "a person ends another device, and then signs out" {
+  with_server(() => {
+    laptop = sign_in("ann", "laptop")
+    first = sign_in("ann", "phone")
+    phone = renew(first)
+    expect end(by: laptop, target: phone).status() == 204
+    expect refusal(renew(first)) == "revoked"  // though it's within the grace period
+    expect refusal(renew(phone)) == "revoked"
+    expect refusal(end(by: phone, target: laptop)) == "revoked"
+
+    expect end(by: laptop, target: laptop).status() == 204
+    expect refusal(renew(laptop)) == "signed_out"
+
+    // Ending it again keeps the first reason.
+    expect end(by: sign_in("ann"), target: laptop).status() == 204
+    expect refusal(renew(laptop)) == "signed_out"
+  })
+}
+
+test "someone else's session looks like one that doesn't exist" {
+  with_server(() => {
+    ann = sign_in("ann")
+    bo = sign_in("bo")
+    refused = end(by: bo, target: ann)
+    expect refused.status() == 404 and refused.body == using(bo).delete("/sessions/none").body
+    expect renew(ann).status() == 200
+  })
+}
+
+test "when two devices end each other at the same time, just one is left" {
+  with_server(() => {
+    devices = [sign_in("ann"), sign_in("ann")]
+    statuses =
+      simulate(only: [], () => tasks.map_index(2, i => end(devices[i], devices[1 - i]).status()))
+    expect statuses.has(204) and statuses.has(401)
+    for i, device in devices {
+      expect (renew(device).status() == 200) == (statuses[i] == 204)
+    }
+  })
+}
+
+// A scene's full disk refuses every write, even one to the store's reserve.
+test "what can't be saved isn't acknowledged, and spends no token" {
+  with_server(() => {
+    laptop = sign_in("ann", "laptop")
+    phone = sign_in("ann", "phone")
+    set_disk_fault(:full)
+    expect end(by: laptop, target: phone).status() == 507
+    expect renew(laptop).status() == 507
+    wait(1m)
+    set_disk_fault(:ok)
+    wait(5s)
+    expect end(by: renew(laptop), target: phone).status() == 204
+    expect refusal(renew(phone)) == "revoked"
   })
 }

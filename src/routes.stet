@@ -1,5 +1,6 @@
 // The HTTP API. README.md describes it for callers.
 import codec
+import error
 import json { Json }
 import settings
 import server/http { Created, Reply, Request, Response }
@@ -7,7 +8,7 @@ import server/verbs { Verbs }
 import ./callers { Application, Bearer, Device, Renewer }
 import ./listing { Listing }
 import ./policy { Policy }
-import ./session { DeviceName, Position, Session, User }
+import ./session { DeviceName, Position, Reason, Session, User }
 import ./state { database }
 import ./tokens { Signer, Token }
 
@@ -21,6 +22,7 @@ pub fn add_routes(edit router: http.Router<Bearer>) {
   router.write("POST /renew", renew)
   router.read("GET /session", identify)
   router.read("GET /sessions", list)
+  router.write("DELETE /sessions/:id", end)
 }
 
 // A change can't use the key, so these are signed before it, and only sent if it allows.
@@ -78,7 +80,9 @@ fn renew(caller: Renewer) -> Grant {
   replacement = sign(presented.session_id, presented.position + 1)
   policy = service().policy
   answer = database.change(caller.by, (state, tx) => {
-    state.renew(presented.session_id, presented.position, tx.now, policy)
+    renewed = state.renew(presented.session_id, presented.position, tx.now, policy)
+    if renewed is some((:refused(_), _)) { tx.allow_when_full() }
+    renewed
   })
 
   (renewal, session) = answer else fail callers.unknown_session()
@@ -103,5 +107,15 @@ fn list(device: Device, request: Request, wanted: Wanted) -> Listing {
   database.read(request, state => {
     (own_id, own) = device.session(state, now)
     listing.list(state, own.user, own_id, wanted.from, now)
+  })
+}
+
+// Ending a session twice does no harm, so this stores no response under an idempotency key.
+fn end(device: Device, id: Str) {
+  database.change(device.by, (state, tx) => {
+    (own_id, own) = device.session(state, tx.now)
+    reason: Reason = if id == own_id { :signed_out } else { :revoked }
+    if not state.end(own.user, id, reason, tx.now) { fail error.not_found() }
+    tx.allow_when_full()
   })
 }

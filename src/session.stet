@@ -13,6 +13,8 @@ pub type DeviceName = Text where 1 <= it.size <= 256
 pub type Position = Int where it >= 0
 
 pub type Reason is Json =
+  | signed_out  // by the device itself
+  | revoked     // from another of the person's devices
   | token_reused
   | idle
   | lifetime_over
@@ -74,6 +76,11 @@ pub fn Session.ending_by(self, now: Moment) -> Ending? {
 // clock is set back.
 pub fn Session.settle(edit self, now: Moment) { @ending = @ending_by(now) }
 
+// A session that's already over keeps the reason that it had.
+pub fn Session.end(edit self, reason: Reason, now: Moment) {
+  @ending = @ending_by(now) else Ending { reason, at: now }
+}
+
 pub type Renewal = replaced | repeated | refused(Reason)
 
 // Answers a device that presents the renewal token at this position.
@@ -114,7 +121,7 @@ pub fn Session.renew(edit self, presented: Position, now: Moment, policy: Policy
   if presented == @position - 1 and @was_renewed_within(policy.grace, now) { return :repeated }
 
   reason: Reason = if presented < @position { :token_reused } else { :out_of_step }
-  @ending = Ending { reason, at: now }
+  @end(reason, now)
   :refused(reason)
 }
 

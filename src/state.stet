@@ -2,7 +2,7 @@
 import server/saved_state { Tx }
 import server/store
 import ./policy { Policy }
-import ./session { Position, Renewal, Session }
+import ./session { Position, Reason, Renewal, Session }
 
 pub type State {
   // by id
@@ -57,6 +57,26 @@ pub fn State.renew(
   renewal = session.renew(presented, now, policy)
   @sessions.put(id, session)
   (renewal, session)
+}
+
+// Returns false if the user has no such session.
+pub fn State.end(edit self, user: Str, id: Str, reason: Reason, now: Moment) -> Bool {
+  // A person can end any session of their own, and nobody else's.
+  claim result == ((old @sessions).row(id) is some(was) and was.user == user)
+  claim if result {
+    @sessions.row(id) is some(ended) and ended.ending is not none
+  }
+
+  claim if not result { @sessions.row(id) == (old @sessions).row(id) }
+
+  // Their other devices stay as they are.
+  claim @sessions.differs_only_at(old @sessions, id)
+
+  var session = @sessions.get(id) else return false
+  if session.user != user { return false }
+  session.end(reason, now)
+  @sessions.put(id, session)
+  true
 }
 
 pub State is saved_state.Stored {

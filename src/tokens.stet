@@ -35,7 +35,7 @@ pub fn Signer.sign(self, token: Token) -> Text {
 // Returns what the text says, unless it isn't a token that was signed with this key.
 pub fn Signer.verify(self, text: Str) -> (Token, auth.Proof)? {
   (label, signature) = text.cut('.')
-  evidence = try auth.verify_mac("TOKEN_KEY", @key, label, try codec.from_hex(try signature))
+  evidence = try auth.verify_mac("device", @key, label, try codec.from_hex(try signature))
   (try parse_label(label), evidence)
 }
 
