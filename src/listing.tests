@@ -3,7 +3,7 @@ import ./policy { Policy }
 test "a session is listed as ended from its deadline on, before that's saved" {
   start = Moment.epoch()
   var state = State {}
-  state.sessions.insert("a", Session("ann", "phone", start, Policy { idle_limit: 1h }))
+  _ = state.start("a", "ann", "phone", start, Policy { idle_limit: 1h })
   expect list(state, "ann", "", "", start + 1h - 1ms).active.size == 1
 
   late = list(state, "ann", "", "", start + 2h)

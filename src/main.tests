@@ -349,3 +349,22 @@ test "what can't be saved isn't acknowledged, and spends no token" {
     expect refusal(renew(phone)) == "revoked"
   })
 }
+
+test "at the cap, a new device takes the place of the one renewed longest ago" {
+  scenarios.run(main, settings: secrets + ["MAX_DEVICES=2"], () => {
+    bo = sign_in("bo")
+    first = sign_in("ann", "laptop")
+    phone = sign_in("ann", "phone")
+    laptop = renew(first)
+    tablet = sign_in("ann", "tablet")
+    expect refusal(renew(phone)) == "device_limit"
+    expect [bo, laptop, tablet].all(grant => renew(grant).status() == 200)
+  })
+}
+
+test "sign-ins at the same time don't get past the cap" {
+  scenarios.run(main, settings: secrets + ["MAX_DEVICES=2"], () => {
+    grants = simulate(only: [], () => tasks.map_index(4, _ => sign_in("ann")))
+    expect grants.count(grant => renew(grant).status() == 200) == 2
+  })
+}

@@ -6,10 +6,14 @@ const day = 24h
 // How long an access token works. It's short, since using a copy of one isn't noticed.
 pub const access_period = 15m
 
+// A person's active sessions are listed on one page, which this keeps to a sensible size.
+pub type DeviceCap = Int where 1 <= it <= 1_000
+
 pub data Policy {
   grace: Duration = 30s,            // how long after a renewal its retry is forgiven
   idle_limit: Duration = day * 14,  // how long a session lasts without a renewal
   lifetime: Duration = day * 90,    // how long it lasts at most
+  max_devices: DeviceCap = 10,      // how many active sessions a person may have
 }
 
 pub fn Policy.from_settings() -> Policy {
@@ -18,6 +22,7 @@ pub fn Policy.from_settings() -> Policy {
     grace: settings.duration("GRACE_PERIOD") else usual.grace,
     idle_limit: time_limit("IDLE_LIMIT") else usual.idle_limit,
     lifetime: time_limit("LIFETIME") else usual.lifetime,
+    max_devices: settings.int("MAX_DEVICES", 1, 1_000) else usual.max_devices,
   }
 }
 

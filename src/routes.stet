@@ -66,8 +66,7 @@ fn start(app: Application, request: Request, new: NewSession) -> Response {
   first = sign(id, 0)
   policy = service().policy
   database.write(request, app.by, (state, tx) => {
-    session = Session(new.user, new.device, tx.now, policy)
-    state.sessions.insert(id, session)
+    session = state.start(id, new.user, new.device, tx.now, policy)
     tx.mark_response_secret()
     Created(grant(first, session)).respond()
   })

@@ -18,7 +18,8 @@ pub type Reason is Json =
   | token_reused
   | idle
   | lifetime_over
-  | out_of_step  // A token was ahead of its chain, as after the data is restored from a backup.
+  | device_limit  // A new device needed its place.
+  | out_of_step   // A token was ahead of its chain, as after the data is restored from a backup.
 
 pub data Ending { reason: Reason, at: Moment }
 

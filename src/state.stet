@@ -2,7 +2,7 @@
 import server/saved_state { Tx }
 import server/store
 import ./policy { Policy }
-import ./session { Position, Reason, Renewal, Session }
+import ./session { DeviceName, Position, Reason, Renewal, Session, User }
 
 pub type State {
   // by id
@@ -35,11 +35,40 @@ pub fn State.open_sessions(self, user: Str) -> List<(Text, Session)> {
   @sessions.all_with_key(it => it.open, user).to_list()
 }
 
+fn State.open_count(self, user: Str) -> Int { @sessions.count_by(it => it.open, user) }
+
+fn State.settle(edit self, id: Str, now: Moment) {
+  var session = @sessions.get(id) else panic("an id from an index has a session")
+  session.settle(now)
+  if session.ending is not none { @sessions.put(id, session) }
+}
+
 // The step for a session whose time in the index `due` has come.
-pub fn handle_due(edit state: State, edit tx: Tx, id: Str) {
-  var session = state.sessions.get(id) else panic("a session that's due is there")
-  session.settle(tx.now)
-  state.sessions.put(id, session)
+pub fn handle_due(edit state: State, edit tx: Tx, id: Str) { state.settle(id, tx.now) }
+
+// Starts a session under a new id. At the cap, it takes the place of the one renewed longest ago.
+pub fn State.start(
+  edit self,
+  id: Str,
+  user: User,
+  device: DeviceName,
+  now: Moment,
+  policy: Policy,
+) -> Session {
+  // The person is left within the cap, even if it has been lowered.
+  claim @open_count(user) <= policy.max_devices
+
+  // One that has reached a deadline mustn't cost an active one its place.
+  for (open_id, _) in @open_sessions(user) { @settle(open_id, now) }
+
+  for (open_id, _) in @open_sessions(user).sorted_by(((_, it)) => it.renewed_at) {
+    if @open_count(user) < policy.max_devices { break }
+    _ = @end(user, open_id, :device_limit, now)
+  }
+
+  session = Session(user, device, now, policy)
+  @sessions.insert(id, session)
+  session
 }
 
 // Returns the answer and the session as it now is, or none if there's no such session.
