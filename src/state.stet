@@ -1,7 +1,7 @@
 // The stored sessions, the changes that are made to them, and the rules that every change keeps.
 import server/saved_state { Tx }
 import server/store
-import ./policy { Policy }
+import ./policy { DeviceCap, Policy }
 import ./session { DeviceName, Position, Reason, Renewal, Session, User }
 
 pub type State {
@@ -58,17 +58,33 @@ pub fn State.start(
   // The person is left within the cap, even if it has been lowered.
   claim @open_count(user) <= policy.max_devices
 
+  // Nobody else is signed out.
+  claim every other: Text {
+    if (old @sessions).row(other) is some(was) and was.user != user { @sessions.row(other) == was }
+  }
+
   // One that has reached a deadline mustn't cost an active one its place.
   for (open_id, _) in @open_sessions(user) { @settle(open_id, now) }
-
-  for (open_id, _) in @open_sessions(user).sorted_by(((_, it)) => it.renewed_at) {
-    if @open_count(user) < policy.max_devices { break }
-    _ = @end(user, open_id, :device_limit, now)
-  }
+  @make_room(user, policy.max_devices, now)
 
   session = Session(user, device, now, policy)
   @sessions.insert(id, session)
   session
+}
+
+fn State.make_room(edit self, user: Str, cap: DeviceCap, now: Moment) {
+  // It ends as many sessions as it takes to leave one place, and no more.
+  claim @open_count(user) == min((old self).open_count(user), cap - 1)
+
+  var stalest_last = @open_sessions(user).sorted_by(((_, it)) => it.renewed_at).reversed()
+  while @open_count(user) >= cap {
+    invariant min((old self).open_count(user), cap - 1)
+      <= @open_count(user)
+      <= (old self).open_count(user)
+
+    (id, _) = stalest_last.pop() else panic("every session that's counted is in the list")
+    _ = @end(user, id, :device_limit, now)
+  }
 }
 
 // Returns the answer and the session as it now is, or none if there's no such session.
