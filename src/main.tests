@@ -368,3 +368,19 @@ test "sign-ins at the same time don't get past the cap" {
     expect grants.count(grant => renew(grant).status() == 200) == 2
   })
 }
+
+test "an ended session is listed for 365 days, and then deleted" {
+  with_server(() => {
+    phone = sign_in("ann")
+    expect end(by: phone, target: phone).status() == 204
+    move_clock(day * 365 - 1m)
+    wait(5s)
+    laptop = sign_in("ann", "laptop")
+    expect using(laptop).get("/sessions").text_at("ended.0.reason") == "signed_out"
+    wait(1m)
+    expect using(laptop).get("/sessions").int_at("ended.size") == 0
+    expect stored_rows("sessions").size == 1
+    expect refusal(renew(phone)) == "unknown_session"
+    expect refusal(using(phone).get("/session")) == "unknown_session"
+  })
+}

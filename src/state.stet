@@ -1,7 +1,7 @@
 // The stored sessions, the changes that are made to them, and the rules that every change keeps.
 import server/saved_state { Tx }
 import server/store
-import ./policy { DeviceCap, Policy }
+import ./policy { DeviceCap, Policy, history_period }
 import ./session { DeviceName, Position, Reason, Renewal, Session, User }
 
 pub type State {
@@ -23,6 +23,7 @@ SessionIndexes is store.Indexes<Text, Session> {
   fn add_keys(edit self, _id: Text, session: Session) {
     if session.ending is some(ending) {
       @history.add((session.user, ending.at))
+      @due.add(ending.at + history_period)
     } else {
       @open.add(session.user)
       @due.add(session.deadline())
@@ -44,7 +45,14 @@ fn State.settle(edit self, id: Str, now: Moment) {
 }
 
 // The step for a session whose time in the index `due` has come.
-pub fn handle_due(edit state: State, edit tx: Tx, id: Str) { state.settle(id, tx.now) }
+pub fn handle_due(edit state: State, edit tx: Tx, id: Str) {
+  session = state.sessions.get(id) else panic("a session that's due is there")
+  if session.ending is some(ending) and tx.now >= ending.at + history_period {
+    state.sessions.remove(id)
+  } else {
+    state.settle(id, tx.now)
+  }
+}
 
 // Starts a session under a new id. At the cap, it takes the place of the one renewed longest ago.
 pub fn State.start(
@@ -163,12 +171,23 @@ pub State is saved_state.Stored {
 
     endings_stand = sessions.all_changes(before.sessions, (_, earlier, later) => {
       was = earlier else return true
-      was.ending is none or later == was
+      session = later else return true
+      was.ending is none or session == was
     })
 
     kept_endings = tx.keeps_rule("an ending is final", endings_stand)
 
     // A session that has ended never changes again.
     proved require kept_endings
+
+    history_lasts = sessions.all_changes(before.sessions, (_, earlier, later) => {
+      was = earlier else return true
+      later is not none or (was.ending is some(ending) and tx.now >= ending.at + 24h * 365)
+    })
+
+    kept_history = tx.keeps_rule("a session is kept for a year after it ends", history_lasts)
+
+    // No session vanishes from its owner's list until it has been over for 365 days.
+    proved require kept_history
   }
 }
