@@ -384,3 +384,33 @@ test "an ended session is listed for 365 days, and then deleted" {
     expect refusal(using(phone).get("/session")) == "unknown_session"
   })
 }
+
+// These run many times, with a crash, a power loss, a full disk or a failed sync at each write.
+test "whatever fails, a retry gets the replacement that was sent, if one was" {
+  set_time_limit(120s)
+  scenarios.run(main, settings: secrets + ["GRACE_PERIOD=7d"], () => {
+    first = sign_in("ann")
+    attempt = simulate(() => renew(first))
+    retry = renew(first)
+    expect retry.status() == 200
+    if attempt.end is :status(200) { expect retry.body == attempt.body }
+    expect renew(retry).status() == 200
+  })
+}
+
+test "whatever fails, a chain that was reported as ended stays ended" {
+  set_time_limit(120s)
+  with_server(() => {
+    laptop = sign_in("ann", "laptop")
+    tablet = sign_in("ann", "tablet")
+    stolen = sign_in("ann", "phone")
+    phone = renew(renew(stolen))
+    (reuse, ending) = simulate(() => tasks.all(() => renew(stolen), () => end(laptop, tablet)))
+    power_loss()
+    start([])
+    expect reuse.end is not :status(200)
+    if reuse.end is :status(401) { expect refusal(renew(phone)) == "token_reused" }
+    if ending.end is :status(204) { expect refusal(renew(tablet)) == "revoked" }
+    expect renew(laptop).status() == 200
+  })
+}

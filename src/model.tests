@@ -1,0 +1,185 @@
+// Runs generated histories on the real server and on a plain model of SPEC.md, which keeps every
+// token that it has seen in a list, and calls nothing of the server's.
+import server/scenarios { Reply, checkpoint, kill, move_clock, start }
+import ./clients { end, refusal, renew, secrets, sign_in, using }
+import ./main
+
+with scenarios
+
+// Time passes in tens of minutes, and each limit is five minutes off those, so the moments that
+// the calls themselves take never decide an answer.
+const limits: List<Str> = ["GRACE_PERIOD=25m", "IDLE_LIMIT=45m", "LIFETIME=75m", "MAX_DEVICES=2"]
+
+type Person = ann | bo
+type Pick = Int where 0 <= it <= 2  // counts back from the newest
+type Tens = Int where 1 <= it <= 4
+
+type Action =
+  | join(Person)
+  | keep_up(Pick)
+  | present(chain: Pick, token: Pick)
+  | finish(by: Pick, target: Pick)
+  | pass(Tens)
+  | crash
+
+type Actions = List<Action> where it.size <= 30
+
+data Chain {
+  owner: Person,
+  grants: List<Reply>,
+  started: Int,  // in minutes
+  renewed: Int,
+  renewed_turn: Int,  // orders the renewals within one minute
+  reason: Text? = none,
+}
+
+data Model { chains: List<Chain> = [], minute: Int = 0, turn: Int = 0 }
+
+fn from_end(size: Int, pick: Pick) -> Int { size - 1 - pick % size }
+
+fn Chain.newest(self) -> Reply { @grants[@grants.size - 1] }
+
+fn Model.join(edit self, owner: Person) {
+  var active = List<Int>()
+  for i, chain in @chains {
+    if chain.owner == owner and chain.reason is none { active.push(i) }
+  }
+
+  if active is [a, b] {
+    @chains[if @chains[a].renewed_turn < @chains[b].renewed_turn { a } else { b }].reason =
+      "device_limit"
+  }
+
+  @chains.push(Chain {
+    owner,
+    grants: [sign_in(owner.name)],
+    started: @minute,
+    renewed: @minute,
+    renewed_turn: @turn,
+  })
+}
+
+fn Model.present(edit self, chain_pick: Pick, token_pick: Pick) {
+  at = from_end(@chains.size, chain_pick)
+  edit chain = @chains[at]
+  token = from_end(chain.grants.size, token_pick)
+  reply = renew(chain.grants[token])
+  if chain.reason is some(reason) {
+    expect refusal(reply) == reason
+  } else if token == chain.grants.size - 1 {
+    expect chain.grants.all(
+      grant => grant.text_at("renewal_token") != reply.text_at("renewal_token")
+    )
+    expect reply.text_at("expires_at") == chain.grants[0].text_at("expires_at")
+    chain.grants.push(reply)
+    chain.renewed = @minute
+    chain.renewed_turn = @turn
+  } else if token == chain.grants.size - 2 and @minute - chain.renewed < 25 {
+    expect reply.body == chain.newest().body
+  } else {
+    expect refusal(reply) == "token_reused"
+    chain.reason = "token_reused"
+  }
+}
+
+// Returns why the chain's newest access token doesn't work.
+fn Model.access_refusal(self, chain: Chain) -> Text? {
+  if chain.reason is none and @minute - chain.renewed > 15 {
+    "access_expired"
+  } else {
+    chain.reason
+  }
+}
+
+fn Model.finish(edit self, by_pick: Pick, target_pick: Pick) {
+  by = from_end(@chains.size, by_pick)
+  target = from_end(@chains.size, target_pick)
+  reply = end(@chains[by].newest(), @chains[target].newest())
+  if @access_refusal(@chains[by]) is some(code) {
+    expect refusal(reply) == code
+  } else if @chains[by].owner != @chains[target].owner {
+    expect reply.status() == 404
+  } else {
+    expect reply.status() == 204
+    if @chains[target].reason is none {
+      @chains[target].reason = if by == target { "signed_out" } else { "revoked" }
+    }
+  }
+}
+
+fn Model.pass(edit self, minutes: Int) {
+  move_clock(1m * minutes)
+  for _ in 0..minutes {
+    @minute += 1
+    for edit chain in @chains {
+      if chain.reason is none and @minute - chain.started == 75 { chain.reason = "lifetime_over" }
+      if chain.reason is none and @minute - chain.renewed == 45 { chain.reason = "idle" }
+    }
+  }
+}
+
+// Every device asks for its list.
+fn Model.compare(self) {
+  for viewer in @chains {
+    reply = using(viewer.newest()).get("/sessions")
+    if @access_refusal(viewer) is some(code) {
+      expect refusal(reply) == code
+      continue
+    }
+
+    var shown = List<(Text, Text)>()
+    for i in 0..reply.int_at("active.size") {
+      shown.push((reply.text_at("active.{i}.id"), "active"))
+    }
+
+    for i in 0..reply.int_at("ended.size") {
+      shown.push((reply.text_at("ended.{i}.id"), reply.text_at("ended.{i}.reason")))
+    }
+
+    own = @chains.filter(chain => chain.owner == viewer.owner)
+    expected =
+      own.map(chain => (chain.newest().text_at("session_id"), copy (chain.reason else "active")))
+    expect shown.sorted() == expected.sorted()
+  }
+}
+
+fn play(actions: [Action]) {
+  scenarios.run(main.main, settings: secrets + limits, () => {
+    var model = Model {}
+    model.join(:ann)
+    for action in actions {
+      model.turn += 1
+      match action {
+        :join(owner) => model.join(owner)
+        :keep_up(chain) => model.present(chain, 0)
+        :present(chain, token) => model.present(chain, token)
+        :finish(by, target) => model.finish(by, target)
+        :pass(tens) => model.pass(tens * 10)
+        :crash => {
+          kill()
+          start([])
+        }
+      }
+
+      model.compare()
+    }
+  })
+}
+
+test "the server agrees with a plain model" (actions: Actions) {
+  set_time_limit(120s)
+  play(actions)
+}
+
+test "the server agrees with the model over a whole lifetime" {
+  play([
+    :pass(4),
+    :keep_up(0),
+    :pass(2),
+    :present(0, 1),
+    :join(:ann),
+    :pass(2),
+    :keep_up(0),
+    :keep_up(1),
+  ])
+}
