@@ -1,0 +1,116 @@
+#!/usr/bin/env python3
+"""Runs the built program: its settings, its largest inputs, real races and a restored backup."""
+import contextlib
+import http.client
+import json
+import os
+import secrets
+import shutil
+import subprocess
+from concurrent.futures import ThreadPoolExecutor
+
+APP_TOKEN = secrets.token_hex(32)
+ENV = {**os.environ, "APP_TOKEN": APP_TOKEN, "TOKEN_KEY": secrets.token_hex(32), "DATA": "data"}
+
+
+@contextlib.contextmanager
+def server(**settings):
+    """Runs the server for one block, and then kills it without warning."""
+    process = subprocess.Popen([ENV["PROGRAM"]], env={**ENV, **settings}, stdout=subprocess.PIPE)
+    try:
+        assert process.stdout.readline().startswith(b"ready")
+        yield
+    finally:
+        process.kill()
+        process.wait()
+
+
+def call(method, path, token, body=None):
+    headers = {"authorization": f"Bearer {token}", "content-type": "application/json"}
+    connection = http.client.HTTPConnection("127.0.0.1", int(ENV["PORT"]), timeout=30)
+    with contextlib.closing(connection):
+        connection.request(method, path, body and json.dumps(body), headers)
+        reply = connection.getresponse()
+        return reply.status, json.loads(reply.read() or "null")
+
+
+def sign_in(user, device="phone"):
+    status, grant = call("POST", "/sessions", APP_TOKEN, {"user": user, "device": device})
+    assert status == 201, grant
+    return grant
+
+
+def renew(grant):
+    status, body = call("POST", "/renew", grant["renewal_token"])
+    assert status == (401 if "error" in body else 200), body
+    return body
+
+
+def listing(grant, cursor=""):
+    status, body = call("GET", f"/sessions?from={cursor}", grant["access_token"])
+    assert status == 200, body
+    return body
+
+
+def bad_settings_stop_it():
+    for name, value in [("APP_TOKEN", ""), ("TOKEN_KEY", ""), ("TOKEN_KEY", "x" * 31),
+                        ("IDLE_LIMIT", "0"), ("LIFETIME", "36501d"), ("GRACE_PERIOD", "soon"),
+                        ("MAX_DEVICES", "0"), ("MAX_DEVICES", "1001")]:
+        ran = subprocess.run([ENV["PROGRAM"]], env={**ENV, name: value}, capture_output=True, timeout=30)
+        assert ran.returncode == 2 and name.encode() in ran.stderr, (name, ran)
+
+
+def racing_retries_agree():
+    with server(GRACE_PERIOD="10m"), ThreadPoolExecutor(16) as pool:
+        grant = first = sign_in("ann")
+        for _ in range(50):
+            spent = grant
+            grant, *others = pool.map(renew, [spent] * 16)
+            assert "error" not in grant and all(other == grant for other in others)
+
+    with server(GRACE_PERIOD="10m"):
+        assert renew(spent) == grant
+        assert renew(first)["error"] == renew(grant)["error"] == "token_reused"
+
+
+def the_largest_account_works():
+    name = "\x01" * 256  # Each of these takes six bytes in JSON.
+    longest = {"LIFETIME": "36500d", "IDLE_LIMIT": "36500d"}
+    with server(MAX_DEVICES="1000", **longest), ThreadPoolExecutor(16) as pool:
+        list(pool.map(lambda _: sign_in(name, name), range(1000)))
+        seen = listing(sign_in(name, name))
+        assert (len(seen["active"]), len(seen["ended"])) == (1000, 1)
+        assert call("POST", "/sessions", APP_TOKEN, {"user": "x" * 70_000, "device": "x"})[0] == 413
+        assert call("POST", "/renew", "x" * 30_000 + ".00")[0] == 401
+
+    with server(MAX_DEVICES="1"):
+        last = sign_in(name)
+        ended, cursor = [], ""
+        while cursor is not None:
+            page = listing(last, cursor)
+            assert len(page["active"]) == 1
+            ended, cursor = ended + page["ended"], page["next"]
+
+        assert len({entry["id"] for entry in ended}) == len(ended) == 1001
+        assert {entry["reason"] for entry in ended} == {"device_limit"}
+
+
+def tokens_from_another_key_or_history_are_refused():
+    with server():
+        first = sign_in("bo")
+
+    shutil.copytree("data", "backup")
+    with server():
+        second = renew(first)
+
+    with server(TOKEN_KEY=secrets.token_hex(32)):
+        assert call("POST", "/renew", second["renewal_token"])[0] == 401
+
+    with server(DATA="backup"):
+        assert renew(second)["error"] == renew(first)["error"] == "out_of_step"
+
+
+bad_settings_stop_it()
+racing_retries_agree()
+the_largest_account_works()
+tokens_from_another_key_or_history_are_refused()
