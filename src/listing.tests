@@ -2,7 +2,7 @@ import ./policy { Policy }
 
 test "a session is listed as ended from its deadline on, before that's saved" {
   start = Moment.epoch()
-  var state = State {}
+  var state = State()
   _ = state.start("a", "ann", "phone", start, Policy { idle_limit: 1h })
   expect list(state, "ann", "", "", start + 1h - 1ms).active.size == 1
 

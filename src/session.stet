@@ -106,6 +106,11 @@ pub fn Session.renew(edit self, presented: Position, now: Moment, policy: Policy
   claim if result is :replaced { @renewed_at == now and @idle_at == now + policy.idle_limit }
   claim @expires_at == old @expires_at
 
+  // Any other spent token is taken for a copy.
+  claim if (old self).is_active(now) and presented < old @position and result is not :repeated {
+    result == :refused(:token_reused)
+  }
+
   // A refusal always leaves the session ended, for the reason that it gives.
   claim if result is :refused(reason) { @ending?.reason == reason }
 

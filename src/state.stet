@@ -6,10 +6,12 @@ import ./session { DeviceName, Position, Reason, Renewal, Session, User }
 
 pub type State {
   // by id
-  pub sessions: store.Table<Text, Session, store.InMemory, SessionIndexes> = store.Table(),
+  pub readonly sessions: store.Table<Text, Session, store.InMemory, SessionIndexes> = store.Table(),
 }
 
 pub State is store.Tables
+
+pub fn State.new() -> State { State {} }
 
 pub const database = saved_state.Database<State>.new()
 
@@ -103,6 +105,17 @@ pub fn State.renew(
   now: Moment,
   policy: Policy,
 ) -> (Renewal, Session)? {
+  // Nobody is let in to a session that's over, and what they're told is what is saved.
+  claim (result is none) == ((old @sessions).row(id) is none)
+  claim if result is some((renewal, session)) {
+    @sessions.row(id) == session and match renewal {
+      :replaced | :repeated => (old @sessions).row(id) is some(was)
+        and was.is_active(now)
+        and session.position == presented + 1
+      :refused(reason) => session.ending?.reason == reason
+    }
+  }
+
   // Whatever token comes back, no other session is touched.
   claim @sessions.differs_only_at(old @sessions, id)
 
