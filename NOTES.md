@@ -11,5 +11,18 @@
 2. If a spent token of mine comes back in any other way, that whole chain ends, and my other devices stay signed in.
 3. No session of mine outlives its idle limit or its total lifetime, and renewing never extends the lifetime.
 4. A session that has ended never works again, and the reason that I'm shown never changes.
-5. I'm never signed in on more devices than the cap, and none is signed out to make room while there is room.
+5. Signing in never leaves me on more devices than the cap, and none is signed out to make room while there is room.
 6. Nobody else can see or end my sessions, and a made-up token does nothing.
+
+## Other rules
+- Only a renewal counts as activity. A retry doesn't, and nor does using an access token.
+- A limit is reached at its very moment: a retry exactly 30 s after the renewal is late. If both deadlines fall together, the reason is `lifetime_over`.
+- A copy that's presented within the grace period can't be told from a retry, and gets the same replacement.
+- A stale access token is refused, but ends nothing. Nor does a token that's sent to the wrong route.
+- Each sign-in is a new session, even under a device name that's in use. User names are compared byte for byte.
+- Ending a session that's already over gets 204, and keeps its first reason.
+- A changed `LIFETIME` applies to new sessions, a changed `IDLE_LIMIT` from each session's next renewal, and a lowered `MAX_DEVICES` from the person's next sign-in. A changed `GRACE_PERIOD` applies at once.
+- If the clock is set back, the grace period and an access token's 15 minutes also count backward from the renewal, and no further. A deadline's ending is saved within seconds, and then stands.
+- A `POST /sessions` that repeats an `idempotency-key` gets 409, since replies with tokens aren't stored. The other routes ignore that header.
+- If an ending can't be saved, as on a full disk, the request gets a 5xx and no tokens, and the session may go on.
+- Restoring a backup brings back the sessions, and the current tokens, that it had then. Change `TOKEN_KEY` along with it if that matters.
