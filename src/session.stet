@@ -61,12 +61,31 @@ pub spec fn Session.is_active(self, now: Moment) -> Bool {
   @ending is none and now < @idle_at and now < @expires_at
 }
 
+// The session with the ending that it ought to have by now. If the deadlines fall together, the
+// reason is the lifetime.
+pub spec fn Session.as_of(self, now: Moment) -> Session {
+  if @ending is not none or @is_active(now) { return self }
+  if @expires_at <= @idle_at {
+    Session { ..self, ending: Ending { reason: :lifetime_over, at: @expires_at } }
+  } else {
+    Session { ..self, ending: Ending { reason: :idle, at: @idle_at } }
+  }
+}
+
+// The session as it ought to be if it's ended now. One that's already over keeps its own ending.
+pub spec fn Session.ended(self, reason: Reason, now: Moment) -> Session {
+  if @is_active(now) { Session { ..self, ending: Ending { reason, at: now } } } else { @as_of(now) }
+}
+
 pub fn Session.deadline(self) -> Moment { min(@idle_at, @expires_at) }
 
 // Returns how the session has ended by now, even if that hasn't been saved yet.
 pub fn Session.ending_by(self, now: Moment) -> Ending? {
   // A session is over exactly when it was ended or has reached a deadline.
   claim (result is none) == @is_active(now)
+
+  // It's the deadline that came first, at its own time, however late it's noticed.
+  claim result == @as_of(now).ending
 
   if @ending is not none { return @ending }
   if now < @deadline() { return none }
@@ -75,10 +94,16 @@ pub fn Session.ending_by(self, now: Moment) -> Ending? {
 
 // Records the ending of a session that has reached a deadline, so that it stays ended even if the
 // clock is set back.
-pub fn Session.settle(edit self, now: Moment) { @ending = @ending_by(now) }
+pub fn Session.settle(edit self, now: Moment) {
+  claim self == (old self).as_of(now)
+
+  @ending = @ending_by(now)
+}
 
 // A session that's already over keeps the reason that it had.
 pub fn Session.end(edit self, reason: Reason, now: Moment) {
+  claim self == (old self).ended(reason, now)
+
   @ending = @ending_by(now) else Ending { reason, at: now }
 }
 

@@ -48,6 +48,17 @@ fn State.settle(edit self, id: Str, now: Moment) {
 
 // The step for a session whose time in the index `due` has come.
 pub fn handle_due(edit state: State, edit tx: Tx, id: Str) {
+  // It saves the ending that a deadline has brought, or deletes a session that ended 365 days ago.
+  claim if (old state).sessions.row(id) is some(was) {
+    if was.ending is some(ending) and tx.now >= ending.at + 24h * 365 {
+      state.sessions.row(id) is none
+    } else {
+      state.sessions.row(id) == was.as_of(tx.now)
+    }
+  }
+
+  claim state.sessions.differs_only_at((old state).sessions, id)
+
   session = state.sessions.get(id) else panic("a session that's due is there")
   if session.ending is some(ending) and tx.now >= ending.at + history_period {
     state.sessions.remove(id)
@@ -129,6 +140,12 @@ pub fn State.renew(
 pub fn State.end(edit self, user: Str, id: Str, reason: Reason, now: Moment) -> Bool {
   // A person can end any session of their own, and nobody else's.
   claim result == ((old @sessions).row(id) is some(was) and was.user == user)
+
+  // It ends now and for this reason, unless it was over already.
+  claim if result {
+    (old @sessions).row(id) is some(was) and @sessions.row(id) == was.ended(reason, now)
+  }
+
   claim if result {
     @sessions.row(id) is some(ended) and ended.ending is not none
   }
