@@ -48,6 +48,8 @@ pub check Application { pub readonly by: SignedIn<Bearer> }
 pub Application is verbs.Caller<Bearer> {
   checks = ["application"]
   fn admit(take by: SignedIn<Bearer>, _given: (), edit _tx: verbs.NoDatabase) -> Application {
+    claim succeeds == (old by.id is :application)
+
     if by.id is not :application { fail wrong_kind() }
     Application { by }
   }
@@ -59,6 +61,9 @@ pub check Renewer { pub readonly by: SignedIn<Bearer>, pub readonly token: Token
 pub Renewer is verbs.Caller<Bearer> {
   checks = ["renewal token"]
   fn admit(take by: SignedIn<Bearer>, _given: (), edit _tx: verbs.NoDatabase) -> Renewer {
+    claim succeeds == (old by.id is :device(sent) and sent.purpose is :renewal)
+    claim if succeeds { old by.id == :device(result.token) }
+
     :device(token) = copy by.id else fail wrong_kind()
     if token.purpose is not :renewal { fail wrong_kind() }
     Renewer { by, token }
@@ -72,6 +77,9 @@ pub check Device { pub readonly by: SignedIn<Bearer>, token: Token }
 pub Device is verbs.Caller<Bearer> {
   checks = ["access token"]
   fn admit(take by: SignedIn<Bearer>, _given: (), edit _tx: verbs.NoDatabase) -> Device {
+    claim succeeds == (old by.id is :device(sent) and sent.purpose is :access)
+    claim if succeeds { old by.id == :device(result.token) }
+
     :device(token) = copy by.id else fail wrong_kind()
     if token.purpose is not :access { fail wrong_kind() }
     Device { by, token }
@@ -85,6 +93,19 @@ pub fn Device.session(self, state: State, now: Moment) -> (Text, Session) {
     result.0 == @token.session_id
       and state.sessions.row(result.0) == result.1
       and result.1.is_active(now)
+  }
+
+  // It's let in exactly when its token is an active session's newest, and under 15 minutes old.
+  claim succeeds
+    == (state.sessions.row(@token.session_id) is some(own)
+      and own.is_active(now)
+      and @token.position == own.position
+      and now - own.renewed_at < 15m
+      and own.renewed_at - now < 15m)
+
+  // A device whose session is over is told the true reason.
+  claim if state.sessions.row(@token.session_id)?.as_of(now).ending is some(ending) {
+    fails refusal and identical(refusal, session_ended(ending.reason))
   }
 
   session = state.sessions.get(@token.session_id) else fail unknown_session()

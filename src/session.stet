@@ -109,6 +109,22 @@ pub fn Session.end(edit self, reason: Reason, now: Moment) {
 
 pub type Renewal = replaced | repeated | refused(Reason)
 
+// The answer that the spec gives to the renewal token at this position.
+pub spec fn Session.answer_to(self, presented: Position, now: Moment, grace: Duration) -> Renewal {
+  if @as_of(now).ending is some(ending) { return :refused(ending.reason) }
+  if presented == @position { return :replaced }
+  if presented > @position { return :refused(:out_of_step) }
+
+  is_prompt = now - @renewed_at < grace and @renewed_at - now < grace
+  if presented == @position - 1 and is_prompt { :repeated } else { :refused(:token_reused) }
+}
+
+// Whether this is `was` after one renewal, which changes these three fields and no others.
+pub spec fn Session.is_renewal_of(self, was: Session, now: Moment, idle_limit: Duration) -> Bool {
+  @position == was.position + 1
+    and self == Session { ..was, position: @position, renewed_at: now, idle_at: now + idle_limit }
+}
+
 // Answers a device that presents the renewal token at this position.
 pub fn Session.renew(edit self, presented: Position, now: Moment, policy: Policy) -> Renewal {
   // Only the current token of an active session is replaced.

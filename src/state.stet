@@ -127,6 +127,16 @@ pub fn State.renew(
     }
   }
 
+  // A token gets the answer that its position and timing call for. A retry then changes nothing,
+  // and a refusal ends the session unless it was over already.
+  claim if (old @sessions).row(id) is some(was) and result is some((renewal, session)) {
+    renewal == was.answer_to(presented, now, policy.grace) and match renewal {
+      :replaced => session.is_renewal_of(was, now, policy.idle_limit)
+      :repeated => session == was
+      :refused(reason) => session == was.ended(reason, now)
+    }
+  }
+
   // Whatever token comes back, no other session is touched.
   claim @sessions.differs_only_at(old @sessions, id)
 
