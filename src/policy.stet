@@ -12,11 +12,14 @@ pub const history_period = day * 365
 // A person's active sessions are listed on one page, which this keeps to a sensible size.
 pub type DeviceCap = Int where 1 <= it <= 1_000
 
+// A session with no time at all would be over as soon as it started.
+pub type TimeLimit = Duration where it >= 1s
+
 pub data Policy {
-  grace: Duration = 30s,            // how long after a renewal its retry is forgiven
-  idle_limit: Duration = day * 14,  // how long a session lasts without a renewal
-  lifetime: Duration = day * 90,    // how long it lasts at most
-  max_devices: DeviceCap = 10,      // how many active sessions a person may have
+  grace: Duration = 30s,             // how long after a renewal its retry is forgiven
+  idle_limit: TimeLimit = day * 14,  // how long a session lasts without a renewal
+  lifetime: TimeLimit = day * 90,    // how long it lasts at most
+  max_devices: DeviceCap = 10,       // how many active sessions a person may have
 }
 
 pub fn Policy.from_settings() -> Policy {
@@ -30,7 +33,7 @@ pub fn Policy.from_settings() -> Policy {
 }
 
 // The upper bound keeps every deadline a date that RFC 3339 can write.
-fn time_limit(name: Literal) -> Duration? {
+fn time_limit(name: Literal) -> TimeLimit? {
   limit = try settings.duration(name)
   if not (1s <= limit <= day * 36_500) { fail settings.invalid(name, "it must be 1s to 36500d") }
   limit

@@ -57,6 +57,16 @@ pub fn Session.new(
   }
 }
 
+// Whether it has only just been started, under these limits.
+pub spec fn Session.is_new(self, now: Moment, policy: Policy) -> Bool {
+  @started_at == now
+    and @renewed_at == now
+    and @position == 0
+    and @idle_at == now + policy.idle_limit
+    and @expires_at == now + policy.lifetime
+    and @ending is none
+}
+
 pub spec fn Session.is_active(self, now: Moment) -> Bool {
   @ending is none and now < @idle_at and now < @expires_at
 }

@@ -38,7 +38,25 @@ pub fn State.open_sessions(self, user: Str) -> List<(Text, Session)> {
   @sessions.all_with_key(it => it.open, user).to_list()
 }
 
-fn State.open_count(self, user: Str) -> Int { @sessions.count_by(it => it.open, user) }
+fn State.open_count(self, user: Str) -> Int {
+  // The index misses no session, and counts no other. The store stops counting at 2^50.
+  claim result == min(@unended(user).size(), 1 << 50)
+
+  @sessions.count_by(it => it.open, user)
+}
+
+spec fn State.unended(self, user: Str) -> SpecMap<Text, Session> {
+  @sessions.contents().filter((_, it) => it.user == user and it.ending is none)
+}
+
+// The devices that the user is signed in on. This goes by the rows themselves, and not by an index.
+spec fn State.active_sessions(self, user: Str, now: Moment) -> SpecMap<Text, Session> {
+  @sessions.contents().filter((_, it) => it.user == user and it.is_active(now))
+}
+
+spec fn State.active_count(self, user: Str, now: Moment) -> Int {
+  @active_sessions(user, now).size()
+}
 
 fn State.settle(edit self, id: Str, now: Moment) {
   var session = @sessions.get(id) else panic("an id from an index has a session")
@@ -76,8 +94,51 @@ pub fn State.start(
   now: Moment,
   policy: Policy,
 ) -> Session {
+  // The new session is saved, is active and is this person's, and it replaces no other.
+  claim (old @sessions).row(id) is none and @sessions.row(id) == result
+  claim result.user == user and result.device == device
+  claim result.is_new(now, policy)
+  claim if now < now + 1s { result.is_active(now) }  // Time stops in the year 20237.
+
   // The person is left within the cap, even if it has been lowered.
-  claim @open_count(user) <= policy.max_devices
+  claim @unended(user).size() <= policy.max_devices
+  claim @active_count(user, now) <= policy.max_devices
+
+  // They keep as many of their other devices as fit beside it.
+  claim @active_sessions(user, now).without(id).size()
+    == min((old self).active_count(user, now), policy.max_devices - 1)
+
+  // None of their devices is signed out while there is room.
+  claim if (old self).active_count(user, now) < policy.max_devices {
+    every other: Text {
+      if (old @sessions).row(other) is some(was) and was.is_active(now) {
+        @sessions.row(other) == was
+      }
+    }
+  }
+
+  // Each of their other sessions gets the ending that it was due, if any, or else makes way.
+  claim every other: Text {
+    if (old @sessions).row(other) is some(was) and was.user == user {
+      @sessions.row(other) == was.as_of(now)
+        or @sessions.row(other) == was.ended(:device_limit, now)
+    }
+  }
+
+  // No device makes way while one that was renewed longer ago stays.
+  claim every gone: Text, other: Text {
+    if (old self).active_sessions(user, now).get(gone) is some(was)
+        and @sessions.row(gone) != was
+        and (old self).active_sessions(user, now).get(other) is some(kept)
+        and @sessions.row(other) == kept {
+      was.renewed_at <= kept.renewed_at
+    }
+  }
+
+  // No other session is added.
+  claim every other: Text {
+    if other != id and (old @sessions).row(other) is none { @sessions.row(other) is none }
+  }
 
   // Nobody else is signed out.
   claim every other: Text {
@@ -85,26 +146,103 @@ pub fn State.start(
   }
 
   // One that has reached a deadline mustn't cost an active one its place.
-  for (open_id, _) in @open_sessions(user) { @settle(open_id, now) }
+  @settle_all(user, now)
+  prove @unended(user).size() == (old self).active_count(user, now)
   @make_room(user, policy.max_devices, now)
+  spec kept = @unended(user)
+  prove kept.size() == min((old self).active_count(user, now), policy.max_devices - 1)
 
   session = Session(user, device, now, policy)
   @sessions.insert(id, session)
+  prove @unended(user) == kept.with_entry(id, session)
+  prove @active_sessions(user, now).without(id) == kept
+  prove @active_sessions(user, now).without(id).size() == kept.size()
+  prove @active_count(user, now) <= @active_sessions(user, now).without(id).size() + 1
   session
+}
+
+// Saves the ending of each of the user's sessions that has reached a deadline.
+fn State.settle_all(edit self, user: Str, now: Moment) {
+  claim every id: Text {
+    if (old @sessions).row(id) is some(was) and was.user == user {
+      @sessions.row(id) == was.as_of(now)
+    } else {
+      @sessions.row(id) == (old @sessions).row(id)
+    }
+  }
+
+  // That leaves just the active ones.
+  claim @unended(user) == (old self).active_sessions(user, now)
+
+  ids = @sessions.all_with_key(it => it.open, user).keys()
+  for done, id in ids {
+    invariant every other: Text {
+      if (old @sessions).row(other) is some(was) and ids[..done].has(other) {
+        @sessions.row(other) == was.as_of(now)
+      } else {
+        @sessions.row(other) == (old @sessions).row(other)
+      }
+    }
+
+    @settle(id, now)
+  }
 }
 
 fn State.make_room(edit self, user: Str, cap: DeviceCap, now: Moment) {
   // It ends as many sessions as it takes to leave one place, and no more.
-  claim @open_count(user) == min((old self).open_count(user), cap - 1)
+  claim @unended(user).size() == min((old self).unended(user).size(), cap - 1)
+  claim if (old self).unended(user).size() < cap { identical(self, old self) }
+
+  // Those are this person's, and their reason is `device_limit`.
+  claim every id: Text {
+    @sessions.row(id) == (old @sessions).row(id)
+      or ((old @sessions).row(id) is some(was)
+        and was.user == user
+        and @sessions.row(id) == was.ended(:device_limit, now))
+  }
+
+  // None of them was renewed later than one that's left.
+  claim every gone: Text, other: Text {
+    if (old @sessions).row(gone) is some(was)
+        and @sessions.row(gone) != was
+        and @sessions.row(other) is some(kept)
+        and kept.user == user
+        and kept.ending is none {
+      was.renewed_at <= kept.renewed_at
+    }
+  }
 
   var stalest_last = @open_sessions(user).sorted_by(((_, it)) => it.renewed_at).reversed()
   while @open_count(user) >= cap {
-    invariant min((old self).open_count(user), cap - 1)
-      <= @open_count(user)
-      <= (old self).open_count(user)
+    invariant min((old self).unended(user).size(), cap - 1)
+      <= @unended(user).size()
+      <= (old self).unended(user).size()
+
+    // The list stays in order, and has each open session. Those that have left it were the stalest.
+    invariant every i in 0..stalest_last.size, j in 0..i {
+      stalest_last[i].1.renewed_at <= stalest_last[j].1.renewed_at
+    }
+
+    invariant every (id, was) in stalest_last {
+      (old @sessions).row(id) == was and was.user == user
+    }
+
+    invariant every id: Text {
+      if @sessions.row(id) is some(kept) and kept.user == user and kept.ending is none {
+        stalest_last.has((id, kept))
+      }
+    }
+
+    invariant every id: Text {
+      if (old @sessions).row(id) is some(was) and @sessions.row(id) != was {
+        every (_, left) in stalest_last { was.renewed_at <= left.renewed_at }
+      }
+    }
 
     (id, _) = stalest_last.pop() else panic("every session that's counted is in the list")
+    spec before = @unended(user)
     _ = @end(user, id, :device_limit, now)
+    prove @unended(user) == before.without(id)
   }
 }
 
