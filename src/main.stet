@@ -10,7 +10,7 @@ import server/jobs
 import server/saved_state
 import ./callers { Bearer }
 import ./policy { Policy }
-import ./routes { Service }
+import ./routes
 import ./state { database, handle_due }
 import ./tokens { Signer }
 
@@ -26,12 +26,14 @@ fn main() {
   port = settings.port("PORT") else 8080
   app_token = config.token_from_env("APP_TOKEN", "application")
   signer = Signer.from_settings()
-  service = Service { signer, policy: Policy.from_settings() }
+  policy = Policy.from_settings()
   http_config = http.Config { max_body: 65_536 }
 
   // Check the settings first, since opening the data may upgrade it, and that can't be undone.
   http_config.validate(host)
-  with saved_state.Store = database.open(), settings.Given = settings.give(service) {
+  with settings.Given<Signer> = settings.give(signer),
+      settings.Given<Policy> = settings.give(policy),
+      saved_state.Store = database.open() {
     cores.each(config.core_count(port), _ => {
       http.serve(
         host,

@@ -12,10 +12,7 @@ import ./session { DeviceName, Position, Reason, Session, User }
 import ./state { database }
 import ./tokens { Signer, Token }
 
-// What main reads from the settings for the handlers.
-pub data Service { signer: Signer, policy: Policy }
-
-fn service() -> Service { settings.Given<Service>.get() }
+fn policy() -> Policy { settings.Given<Policy>.get() }
 
 pub fn add_routes(edit router: http.Router<Bearer>) {
   router.write("POST /sessions", start)
@@ -29,7 +26,7 @@ pub fn add_routes(edit router: http.Router<Bearer>) {
 data Signed { session_id: Text, renewal_token: Text, access_token: Text }
 
 fn sign(session_id: Str, position: Position) -> Signed {
-  signer = service().signer
+  signer = settings.Given<Signer>.get()
   Signed {
     session_id,
     renewal_token: signer.sign(Token { purpose: :renewal, session_id, position }),
@@ -64,9 +61,8 @@ data NewSession is Json { user: User, device: DeviceName }
 fn start(app: Application, request: Request, new: NewSession) -> Response {
   id = codec.hex(Random.bytes(16))
   first = sign(id, 0)
-  policy = service().policy
   database.write(request, app.by, (state, tx) => {
-    session = state.start(id, new.user, new.device, tx.now, policy)
+    session = state.start(id, new.user, new.device, tx.now, policy())
     tx.mark_response_secret()
     Created(grant(first, session)).respond()
   })
@@ -77,9 +73,8 @@ fn start(app: Application, request: Request, new: NewSession) -> Response {
 fn renew(caller: Renewer) -> Grant {
   presented = caller.token
   replacement = sign(presented.session_id, presented.position + 1)
-  policy = service().policy
   answer = database.change(caller.by, (state, tx) => {
-    renewed = state.renew(presented.session_id, presented.position, tx.now, policy)
+    renewed = state.renew(presented.session_id, presented.position, tx.now, policy())
     if renewed is some((:refused(_), _)) { tx.allow_when_full() }
     renewed
   })

@@ -5,6 +5,7 @@ part of state
 pub State is saved_state.Stored {
   fn rules(before: State, after: State, edit tx: Tx) {
     State { sessions } = after
+    policy = settings.Given<Policy>.get()
 
     same_owner = sessions.all_changes(before.sessions, (_, earlier, later) => {
       was = earlier else return true
@@ -38,6 +39,54 @@ pub State is saved_state.Stored {
 
     // A token that was spent never becomes the current one again.
     proved require kept_spent
+
+    only_by_renewal = sessions.all_changes(before.sessions, (_, earlier, later) => {
+      was = earlier else return true
+      session = later else return true
+      if session.position == was.position {
+        session.renewed_at == was.renewed_at and session.idle_at == was.idle_at
+      } else {
+        session.position - 1 == was.position
+          and session.renewed_at == tx.now
+          and session.idle_at == tx.now + policy.idle_limit
+      }
+    })
+
+    kept_idle_limit = tx.keeps_rule("only a renewal moves the idle deadline", only_by_renewal)
+
+    // The idle limit and the grace period start again only when one token is spent, and from then.
+    proved require kept_idle_limit
+
+    deadlines_stand = sessions.all_changes(before.sessions, (_, earlier, later) => {
+      was = earlier else return true
+      session = later else return true
+      if was.ending is not none or (tx.now < was.idle_at and tx.now < was.expires_at) {
+        return true
+      }
+
+      session.position == was.position and session.ending == was.ending_by(tx.now)
+    })
+
+    kept_deadlines = tx.keeps_rule("a deadline is final", deadlines_stand)
+
+    // Once a session has reached a deadline, all that can happen to it is that this is saved.
+    proved require kept_deadlines
+
+    starts_afresh = sessions.all_changes(before.sessions, (_, earlier, later) => {
+      session = later else return true
+      earlier is not none
+        or (session.started_at == tx.now
+          and session.renewed_at == tx.now
+          and session.position == 0
+          and session.idle_at == tx.now + policy.idle_limit
+          and session.expires_at == tx.now + policy.lifetime
+          and session.ending is none)
+    })
+
+    kept_limits = tx.keeps_rule("a new session gets the operator's limits", starts_afresh)
+
+    // No session starts with more time than the settings give it, or with a made-up past.
+    proved require kept_limits
 
     endings_stand = sessions.all_changes(before.sessions, (_, earlier, later) => {
       was = earlier else return true

@@ -1,6 +1,7 @@
 // The stored sessions, and the changes that are made to them.
 part rules
 
+import settings
 import server/saved_state { Tx }
 import server/store
 import ./policy { DeviceCap, Policy, history_period }

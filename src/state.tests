@@ -22,11 +22,14 @@ test "a lowered cap applies at the next sign-in, even if the devices are tied" {
 
 // The tests below break each of `State.rules` on purpose, so that it's noticed if one is weakened.
 
-fn broken_rule(was: Session, later: Session?, now: Moment) -> Text {
+fn broken_rule(earlier: Session?, later: Session?, now: Moment) -> Text {
   var before = State {}, after = State {}, tx = saved_state.fake_tx("", now)
-  before.sessions.insert("a", was)
+  if earlier is some(was) { before.sessions.insert("a", was) }
   if later is some(session) { after.sessions.insert("a", session) }
-  saved_state.run_rules(before, after, edit tx)
+  with settings.Given<Policy> = settings.give(Policy {}) {
+    saved_state.run_rules(before, after, edit tx)
+  }
+
   tx.broken_rule.map(rule => "{rule.text()}") else ""
 }
 
@@ -36,12 +39,11 @@ fn started(user: User, since_start: Duration) -> Session {
 
 test "a session's owner and lifetime are fixed, and its chain only goes forward" {
   first = started("ann", 0s)
-  var renewed = copy first
-  _ = renewed.renew(0, at(1h), Policy {})
-  expect broken_rule(first, renewed, at(1h)) == ""
+  second = renewed(first, 1h)
+  expect broken_rule(first, second, at(1h)) == ""
   expect broken_rule(first, started("bo", 0s), at(1h)) == "a session never changes hands"
   expect broken_rule(first, started("ann", 1h), at(1h)) == "a session's lifetime is fixed"
-  expect broken_rule(renewed, first, at(1h)) == "a spent token stays spent"
+  expect broken_rule(second, first, at(1h)) == "a spent token stays spent"
 }
 
 test "an ended session can't come back, and can only be deleted a year later" {
@@ -54,4 +56,52 @@ test "an ended session can't come back, and can only be deleted a year later" {
   expect broken_rule(active, none, at(year)) == too_soon
   expect broken_rule(ended, none, at(year - 1ms)) == too_soon
   expect broken_rule(ended, none, at(year)) == ""
+}
+
+// Ann's phone, which started at 0s under these limits.
+fn under(policy: Policy) -> Session { Session("ann", "phone", at(0s), policy) }
+
+fn renewed(take session: Session, since_start: Duration, policy: Policy = Policy {}) -> Session {
+  expect session.renew(session.position, at(since_start), policy) is :replaced
+  session
+}
+
+test "the idle deadline only moves with one renewal, and by the operator's limit" {
+  first = under(Policy {})
+  patient = Policy { idle_limit: 24h * 15 }
+  rule = "only a renewal moves the idle deadline"
+  expect broken_rule(first, under(patient), at(1h)) == rule
+  expect broken_rule(first, renewed(first, 1h, patient), at(1h)) == rule
+  expect broken_rule(first, renewed(renewed(first, 1h), 1h), at(1h)) == rule
+
+  // These have the right deadline, but would hold the grace period open.
+  sooner = Policy { idle_limit: 24h * 14 - 1h }
+  expect broken_rule(first, renewed(first, 2h, sooner), at(1h)) == rule
+  expect broken_rule(renewed(first, 1h), renewed(first, 2h, sooner), at(2h)) == rule
+}
+
+test "a session that has reached a deadline can't come back, even before that's saved" {
+  short = under(Policy { idle_limit: 1h })
+  rule = "a deadline is final"
+  expect broken_rule(short, renewed(under(Policy {}), 1h - 1ms), at(1h - 1ms)) == ""
+  expect broken_rule(short, renewed(under(Policy {}), 1h), at(1h)) == rule
+
+  var settled = copy short, mislabeled = copy short
+  settled.settle(at(2h))
+  mislabeled.end(:revoked, at(0s))
+  expect broken_rule(short, settled, at(2h)) == ""
+  expect broken_rule(short, mislabeled, at(2h)) == rule
+
+  var brief = under(Policy { lifetime: 1h }), revoked = copy brief
+  revoked.end(:revoked, at(0s))
+  expect broken_rule(brief, revoked, at(1h)) == rule
+}
+
+test "a new session starts now, with the operator's limits" {
+  rule = "a new session gets the operator's limits"
+  expect broken_rule(none, under(Policy {}), at(0s)) == ""
+  expect broken_rule(none, under(Policy {}), at(1ms)) == rule
+  expect broken_rule(none, under(Policy { idle_limit: 24h * 15 }), at(0s)) == rule
+  expect broken_rule(none, under(Policy { lifetime: 24h * 91 }), at(0s)) == rule
+  expect broken_rule(none, renewed(under(Policy {}), 0s), at(0s)) == rule
 }
