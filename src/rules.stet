@@ -99,6 +99,27 @@ pub State is saved_state.Stored {
     // A session that has ended never changes again.
     proved require kept_endings
 
+    within_cap = sessions.all_changes(before.sessions, (_, earlier, later) => {
+      session = later else return true
+      earlier is not none or after.open_count(session.user) <= policy.max_devices
+    })
+
+    kept_cap = tx.keeps_rule("no session is added past the cap", within_cap)
+
+    // Signing in never leaves a person on more devices than the cap.
+    proved require kept_cap
+
+    only_when_full = sessions.all_changes(before.sessions, (_, _, later) => {
+      session = later else return true
+      session.ending?.reason != :device_limit
+        or after.open_count(session.user) >= policy.max_devices
+    })
+
+    kept_room = tx.keeps_rule("no device makes way while there is room", only_when_full)
+
+    // A change that signs a device out to make room leaves no place empty.
+    proved require kept_room
+
     history_lasts = sessions.all_changes(before.sessions, (_, earlier, later) => {
       was = earlier else return true
       later is not none or (was.ending is some(ending) and tx.now >= ending.at + 24h * 365)

@@ -104,7 +104,7 @@ pub fn State.start(
   claim if now < now + 1s { result.is_active(now) }  // Time stops in the year 20237.
 
   // The person is left within the cap, even if it has been lowered.
-  claim @unended(user).size() <= policy.max_devices
+  claim @unended(user).size() == min((old self).active_count(user, now) + 1, policy.max_devices)
   claim @active_count(user, now) <= policy.max_devices
 
   // They keep as many of their other devices as fit beside it.

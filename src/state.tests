@@ -22,8 +22,10 @@ test "a lowered cap applies at the next sign-in, even if the devices are tied" {
 
 // The tests below break each of `State.rules` on purpose, so that it's noticed if one is weakened.
 
-fn broken_rule(earlier: Session?, later: Session?, now: Moment) -> Text {
-  var before = State {}, after = State {}, tx = saved_state.fake_tx("", now)
+fn broken_rule(earlier: Session?, later: Session?, now: Moment, others: [Session] = []) -> Text {
+  var before = State {}, tx = saved_state.fake_tx("", now)
+  for i, other in others { before.sessions.insert("other {i}", other) }
+  var after = copy before
   if earlier is some(was) { before.sessions.insert("a", was) }
   if later is some(session) { after.sessions.insert("a", session) }
   with settings.Given<Policy> = settings.give(Policy {}) {
@@ -104,4 +106,19 @@ test "a new session starts now, with the operator's limits" {
   expect broken_rule(none, under(Policy { idle_limit: 24h * 15 }), at(0s)) == rule
   expect broken_rule(none, under(Policy { lifetime: 24h * 91 }), at(0s)) == rule
   expect broken_rule(none, renewed(under(Policy {}), 0s), at(0s)) == rule
+}
+
+test "the tenth device is let in, and only the eleventh needs another to make way" {
+  phone = under(Policy {})
+  var evicted = copy phone
+  evicted.end(:device_limit, at(0s))
+  nine = List.filled(9, phone) + [started("bo", 0s), evicted]
+  ten = nine + [phone]
+  expect broken_rule(none, phone, at(0s), nine) == ""
+  expect broken_rule(none, phone, at(0s), ten) == "no session is added past the cap"
+  expect broken_rule(phone, evicted, at(0s), ten) == ""
+  expect broken_rule(phone, evicted, at(0s), nine) == "no device makes way while there is room"
+
+  // Someone who is over a cap that was lowered can still renew.
+  expect broken_rule(phone, renewed(phone, 1h), at(1h), ten) == ""
 }
