@@ -99,6 +99,40 @@ pub State is saved_state.Stored {
     // A session that has ended never changes again.
     proved require kept_endings
 
+    endings_are_true = sessions.all_changes(before.sessions, (_, earlier, later) => {
+      was = earlier else return true
+      ending = later?.ending else return true
+      was.ending_by(tx.now) is not none
+        or (ending.at == tx.now and ending.reason is not :idle | :lifetime_over)
+    })
+
+    kept_truth =
+      tx.keeps_rule("an early ending is dated now, and blames no deadline", endings_are_true)
+
+    // A session that was cut short is never shown as having run out, or as ending at another time.
+    proved require kept_truth
+
+    same_origin = sessions.all_changes(before.sessions, (_, earlier, later) => {
+      was = earlier else return true
+      session = later else return true
+      session.device == was.device and session.started_at == was.started_at
+    })
+
+    kept_origin = tx.keeps_rule("a session's device and start are fixed", same_origin)
+
+    // A stranger's session can't be made to look like a familiar one.
+    proved require kept_origin
+
+    reuse_is_contained = sessions.all_changes(before.sessions, (id, _, later) => {
+      later?.ending?.reason != :token_reused
+        or sessions.all_changes(before.sessions, (other, _, _) => other == id)
+    })
+
+    kept_others = tx.keeps_rule("a reused token ends only its own session", reuse_is_contained)
+
+    // The change that ends a chain for reuse leaves every other device alone.
+    proved require kept_others
+
     within_cap = sessions.all_changes(before.sessions, (_, earlier, later) => {
       session = later else return true
       earlier is not none or after.open_count(session.user) <= policy.max_devices

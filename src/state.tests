@@ -22,17 +22,23 @@ test "a lowered cap applies at the next sign-in, even if the devices are tied" {
 
 // The tests below break each of `State.rules` on purpose, so that it's noticed if one is weakened.
 
-fn broken_rule(earlier: Session?, later: Session?, now: Moment, others: [Session] = []) -> Text {
-  var before = State {}, tx = saved_state.fake_tx("", now)
-  for i, other in others { before.sessions.insert("other {i}", other) }
-  var after = copy before
-  if earlier is some(was) { before.sessions.insert("a", was) }
-  if later is some(session) { after.sessions.insert("a", session) }
+fn rule_broken_by(before: State, after: State, now: Moment) -> Text {
+  var tx = saved_state.fake_tx("", now)
   with settings.Given<Policy> = settings.give(Policy {}) {
     saved_state.run_rules(before, after, edit tx)
   }
 
   tx.broken_rule.map(rule => "{rule.text()}") else ""
+}
+
+// The same, for a change to one session.
+fn broken_rule(earlier: Session?, later: Session?, now: Moment, others: [Session] = []) -> Text {
+  var before = State {}
+  for i, other in others { before.sessions.insert("other {i}", other) }
+  var after = copy before
+  if earlier is some(was) { before.sessions.insert("a", was) }
+  if later is some(session) { after.sessions.insert("a", session) }
+  rule_broken_by(before, after, now)
 }
 
 fn started(user: User, since_start: Duration) -> Session {
@@ -121,4 +127,34 @@ test "the tenth device is let in, and only the eleventh needs another to make wa
 
   // Someone who is over a cap that was lowered can still renew.
   expect broken_rule(phone, renewed(phone, 1h), at(1h), ten) == ""
+}
+
+test "a session that's cut short has the true time, and doesn't pass for one that ran out" {
+  phone = under(Policy {})
+  rule = "an early ending is dated now, and blames no deadline"
+  reason = each(Reason.all)
+  var ended = copy phone
+  ended.end(reason, at(1h))
+  expect broken_rule(phone, ended, at(1h), List.filled(10, phone))
+    == if reason is :idle | :lifetime_over { rule } else { "" }
+  expect broken_rule(phone, ended, at(each(1h - 1ms, 1h + 1ms))) == rule
+}
+
+test "a session keeps its device's name and its start" {
+  phone = under(Policy {})
+  rule = "a session's device and start are fixed"
+  expect broken_rule(phone, Session("ann", "laptop", at(0s), Policy {}), at(1h)) == rule
+
+  older = Session("ann", "phone", at(-1h), Policy { lifetime: 24h * 90 + 1h })
+  expect broken_rule(phone, renewed(older, 1h), at(1h)) == rule
+}
+
+test "a reused token can't take another device with it" {
+  var before = State {}
+  for id in ["a", "b"] { before.sessions.insert(id, under(Policy {})) }
+  var after = copy before
+  expect after.end("ann", "a", :token_reused, at(1h))
+  expect rule_broken_by(before, after, at(1h)) == ""
+  expect after.end("ann", "b", :revoked, at(1h))
+  expect rule_broken_by(before, after, at(1h)) == "a reused token ends only its own session"
 }
