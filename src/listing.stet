@@ -1,7 +1,7 @@
 // A person's sessions, as they're shown to that person.
 import json { Json }
 import ./session { Reason, Session }
-import ./state { State }
+import ./state { State, place }
 
 pub data Entry {
   id: Text,
@@ -22,22 +22,36 @@ pub Listing is Json { writes_null = true }
 
 const page_size = 50
 
+// A cursor is the place of the last ending on a page. Any other text gets the first page.
+fn page_end(cursor: Str) -> Text {
+  after_every_place = "g"
+  if Moment.from_sort_key(cursor.first_bytes(16)) is none { after_every_place } else { cursor }
+}
+
 pub fn list(state: State, user: Str, current_id: Str, cursor: Str, now: Moment) -> Listing {
-  var open = state.open_sessions(user).map(((id, session)) => entry(id, session, current_id, now))
-  open.sort_by(it => it.renewed_at)
-  open.reverse()
+  end = page_end(cursor)
 
-  history = state.sessions.all_by(it => it.history).under(user).reversed()
-  page = history.page(cursor, page_size, (id, session) => some(entry(id, session, current_id, now)))
+  // An open session may have reached a deadline, and isn't in the history until that's saved.
+  sessions = state.open_sessions(user) + state.history(user, end, page_size + 1)
+  render(sessions, current_id, end, now)
+}
 
-  // These have reached a deadline, but aren't in the history until that's saved.
-  just_ended = open.filter(it => it.reason is not none and cursor.is_empty())
+// This isn't given the State, so it has nobody else's sessions to give away.
+fn render(sessions: [(Text, Session)], current_id: Str, end: Str, now: Moment) -> Listing {
+  entries = sessions.map(((id, session)) => entry(id, session, current_id, now))
+  active = entries.filter(it => it.reason is none).sorted_by(it => it.renewed_at).reversed()
+  ended = entries
+    .filter(it => it.place() is some(at) and at < end)
+    .sorted_by(it => it.place() else "")
+    .reversed()
   Listing {
-    active: open.filter(it => it.reason is none),
-    ended: just_ended + page.items,
-    next: page.next,
+    active,
+    ended: ended.first_items(page_size),
+    next: if ended.size > page_size { ended[page_size - 1].place() } else { none },
   }
 }
+
+fn Entry.place(self) -> Text? { place(try @ended_at, @id) }
 
 fn entry(id: Str, session: Session, current_id: Str, now: Moment) -> Entry {
   ending = session.ending_by(now)

@@ -290,6 +290,11 @@ test "a long history comes in pages, whose cursor is no use to anyone else" {
     expect second.json_at("next") == "null" and second.int_at("active.size") == 1
     expect [0, 1].all(i => not first.contains(second.text_at("ended.{i}.id")))
     expect using(sign_in("bo")).get(rest).int_at("ended.size") == 0
+
+    expect ann.get(rest + "0".repeat(20_000)).status() == 200
+    for junk in ["0", "%00", "%C3%A9".repeat(9), "f".repeat(20_000), "8{"0".repeat(14)}"] {
+      expect ann.get("/sessions?from={junk}").body == first.body
+    }
   })
 }
 

@@ -19,15 +19,15 @@ pub fn State.new() -> State { State {} }
 pub const database = saved_state.Database<State>.new()
 
 pub data SessionIndexes {
-  open: store.Index<Text>,               // those with no saved ending, by user
-  history: store.Index<(Text, Moment)>,  // the others, by user and by when they ended
+  open: store.Index<Text>,             // those with no saved ending, by user
+  history: store.Index<(Text, Text)>,  // the others, by user and by `place`
   due: store.Due,
 }
 
 SessionIndexes is store.Indexes<Text, Session> {
-  fn add_keys(edit self, _id: Text, session: Session) {
+  fn add_keys(edit self, id: Text, session: Session) {
     if session.ending is some(ending) {
-      @history.add((session.user, ending.at))
+      @history.add((session.user, place(ending.at, id)))
       @due.add(ending.at + history_period)
     } else {
       @open.add(session.user)
@@ -36,9 +36,23 @@ SessionIndexes is store.Indexes<Text, Session> {
   }
 }
 
+// An ended session's place in a history, as a text that sorts by time and then by id.
+pub fn place(ended_at: Moment, id: Str) -> Text { ended_at.sort_key() + id }
+
 // Returns the user's sessions that have no saved ending. Some may have just reached a deadline.
 pub fn State.open_sessions(self, user: Str) -> List<(Text, Session)> {
   @sessions.all_with_key(it => it.open, user).to_list()
+}
+
+// Returns the latest of the user's sessions whose saved ending has a place before `end`.
+pub fn State.history(self, user: Str, end: Str, limit: Int) -> List<(Text, Session)> {
+  @sessions
+    .all_by(it => it.history)
+    .under(user)
+    .before((user, end))
+    .reversed()
+    .limit(limit)
+    .to_list()
 }
 
 fn State.open_count(self, user: Str) -> Int {
