@@ -22,6 +22,18 @@ pub Listing is Json { writes_null = true }
 
 const page_size = 50
 
+spec fn Entry.describes(self, state: State, user: Str, current_id: Str, now: Moment) -> Bool {
+  state.sessions.row(@id) is some(session)
+    and session.user == user
+    and @device == session.device
+    and @is_current == (@id == current_id)
+    and @started_at == session.started_at
+    and @renewed_at == session.renewed_at
+    and @expires_at == session.expires_at
+    and @ended_at == session.as_of(now).ending?.at
+    and @reason == session.as_of(now).ending?.reason
+}
+
 // A cursor is the place of the last ending on a page. Any other text gets the first page.
 fn page_end(cursor: Str) -> Text {
   after_every_place = "g"
@@ -29,16 +41,47 @@ fn page_end(cursor: Str) -> Text {
 }
 
 pub fn list(state: State, user: Str, current_id: Str, cursor: Str, now: Moment) -> Listing {
+  // Each entry is a true account of one of this person's sessions, and is in the right section.
+  claim every it in result.active {
+    it.describes(state, user, current_id, now) and it.reason is none
+  }
+
+  claim every it in result.ended {
+    it.describes(state, user, current_id, now) and it.reason is not none
+  }
+
+  // No device that's signed in is ever left off a page.
+  claim every id: Text {
+    if state.sessions.row(id) is some(session) and session.user == user and session.is_active(now) {
+      any it in result.active { it.id == id }
+    }
+  }
+
   end = page_end(cursor)
 
   // An open session may have reached a deadline, and isn't in the history until that's saved.
   sessions = state.open_sessions(user) + state.history(user, end, page_size + 1)
-  render(sessions, current_id, end, now)
+  prove every (id, session) in sessions {
+    state.sessions.row(id) == session and session.user == user
+  }
+
+  entries = sessions.map(((id, session)) => entry(id, session, current_id, now))
+  prove every it in entries { it.describes(state, user, current_id, now) }
+  arrange(entries, end)
 }
 
 // This isn't given the State, so it has nobody else's sessions to give away.
-fn render(sessions: [(Text, Session)], current_id: Str, end: Str, now: Moment) -> Listing {
-  entries = sessions.map(((id, session)) => entry(id, session, current_id, now))
+fn arrange(entries: [Entry], end: Str) -> Listing {
+  claim every it in result.active { entries.has(it) and it.reason is none }
+  claim every it in result.ended { entries.has(it) and it.ended_at is not none }
+  claim every it in entries {
+    if it.reason is none { result.active.has(it) }
+  }
+
+  // A cursor says nothing that the page doesn't.
+  claim result.ended.size <= 50
+  claim if result.next is not none { result.next == result.ended.last()?.place() }
+
   active = entries.filter(it => it.reason is none).sorted_by(it => it.renewed_at).reversed()
   ended = entries
     .filter(it => it.place() is some(at) and at < end)

@@ -1,5 +1,5 @@
 // The stored sessions, and the changes that are made to them.
-part rules
+part lookups, rules
 
 import settings
 import server/saved_state { Tx }
@@ -38,22 +38,6 @@ SessionIndexes is store.Indexes<Text, Session> {
 
 // An ended session's place in a history, as a text that sorts by time and then by id.
 pub fn place(ended_at: Moment, id: Str) -> Text { ended_at.sort_key() + id }
-
-// Returns the user's sessions that have no saved ending. Some may have just reached a deadline.
-pub fn State.open_sessions(self, user: Str) -> List<(Text, Session)> {
-  @sessions.all_with_key(it => it.open, user).to_list()
-}
-
-// Returns the latest of the user's sessions whose saved ending has a place before `end`.
-pub fn State.history(self, user: Str, end: Str, limit: Int) -> List<(Text, Session)> {
-  @sessions
-    .all_by(it => it.history)
-    .under(user)
-    .before((user, end))
-    .reversed()
-    .limit(limit)
-    .to_list()
-}
 
 fn State.open_count(self, user: Str) -> Int {
   // The index misses no session, and counts no other. The store stops counting at 2^50.

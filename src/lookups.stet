@@ -1,0 +1,96 @@
+// Finding one person's sessions. The claims leave each answer no freedom, and mention nobody else's
+// sessions, which is what privacy.stet relies on.
+part of state
+
+// Only claims call this, and only of a session that has ended.
+pub fn place_of(row: (Text, Session)) -> Text { place(row.1.ending?.at else Moment.epoch(), row.0) }
+
+// Whether this is a stored session of the user's, with no saved ending.
+pub spec fn State.has_open(self, user: Str, row: (Text, Session)) -> Bool {
+  @sessions.row(row.0) == row.1 and row.1.user == user and row.1.ending is none
+}
+
+// Whether this is a stored session of the user's, whose saved ending has a place before `end`.
+pub spec fn State.has_ended(self, user: Str, row: (Text, Session), end: Str) -> Bool {
+  @sessions.row(row.0) == row.1
+    and row.1.user == user
+    and row.1.ending is not none
+    and place_of(row) returns _
+    and place_of(row) < end
+}
+
+// Returns the user's sessions that have no saved ending. Some may have just reached a deadline.
+pub fn State.open_sessions(self, user: Str) -> List<(Text, Session)> {
+  // It has all of them and nobody else's, in the order of their ids.
+  claim every row in result { @has_open(user, row) }
+  claim every id: Text {
+    if @sessions.row(id) is some(session) and @has_open(user, (id, session)) {
+      result.has((id, session))
+    }
+  }
+
+  claim every i in 0..result.size, j in 0..i { result[j].0 < result[i].0 }
+
+  @sessions.all_with_key(it => it.open, user).to_list()
+}
+
+// Returns the latest of the user's sessions whose saved ending has a place before `end`.
+pub fn State.history(self, user: Str, end: Str, limit: u8) -> List<(Text, Session)> {
+  // They're the user's own, latest first.
+  claim result.size <= limit
+  claim every row in result { @has_ended(user, row, end) }
+  claim every i in 0..result.size, j in 0..i { place_of(result[i]) < place_of(result[j]) }
+
+  // One is left out only if the limit was reached with later ones.
+  claim every id: Text {
+    if @sessions.row(id) is some(session)
+        and @has_ended(user, (id, session), end)
+        and not result.has((id, session)) {
+      result.size == limit and every row in result { place_of((id, session)) <= place_of(row) }
+    }
+  }
+
+  walk = @sessions.all_by(it => it.history).under(user).before((user, end)).reversed()
+  prove every id: Text {
+    if @sessions.row(id) is some(session) and @has_ended(user, (id, session), end) {
+      walk.plan.rows.has(id)
+    }
+  }
+
+  rows = walk.limit(limit).to_list()
+  prove every row in rows { @has_ended(user, row, end) }
+  prove every i in 0..rows.size, j in 0..i { place_of(rows[i]) <= place_of(rows[j]) }
+  prove every id: Text {
+    if @sessions.row(id) is some(session)
+        and @has_ended(user, (id, session), end)
+        and not rows.has((id, session)) {
+      rows.size == limit
+    }
+  }
+
+  prove every id: Text {
+    if @sessions.row(id) is some(session)
+        and @has_ended(user, (id, session), end)
+        and not rows.has((id, session)) {
+      every row in rows { place_of((id, session)) <= place_of(row) }
+    }
+  }
+
+  // The store doesn't tell a proof that a row comes only once.
+  if any i in 1..rows.size { rows[i].0 == rows[i - 1].0 } {
+    panic("a session has one place in the history")
+  }
+
+  prove every i in 1..rows.size { place_of(rows[i]) < place_of(rows[i - 1]) } by {
+    places_differ(rows[i], rows[i - 1])
+  }
+
+  rows
+}
+
+pub proof fn places_differ(a: (Text, Session), b: (Text, Session)) {
+  require place_of(a) returns _, place_of(b) returns _
+  claim if place_of(a) == place_of(b) { a.0 == b.0 }
+
+  prove place_of(a).bytes[16..] == a.0.bytes and place_of(b).bytes[16..] == b.0.bytes
+}
