@@ -86,6 +86,21 @@ pub Device is verbs.Caller<Bearer> {
   }
 }
 
+pub spec fn Device.session_id(self) -> Text { @token.session_id }
+
+pub spec fn Device.belongs_to(self, state: State, user: Str) -> Bool {
+  state.sessions.row(@token.session_id) is some(own) and own.user == user
+}
+
+// Whether its token is an active session's newest, and is under 15 minutes old.
+pub spec fn Device.is_signed_in(self, state: State, now: Moment) -> Bool {
+  state.sessions.row(@token.session_id) is some(own)
+    and own.is_active(now)
+    and @token.position == own.position
+    and now - own.renewed_at < 15m
+    and own.renewed_at - now < 15m
+}
+
 // Returns the device's own session and its id, or fails with 401 if its token no longer works.
 pub fn Device.session(self, state: State, now: Moment) -> (Text, Session) {
   // A device only ever acts as its own session, while that's active.
@@ -95,13 +110,8 @@ pub fn Device.session(self, state: State, now: Moment) -> (Text, Session) {
       and result.1.is_active(now)
   }
 
-  // It's let in exactly when its token is an active session's newest, and under 15 minutes old.
-  claim succeeds
-    == (state.sessions.row(@token.session_id) is some(own)
-      and own.is_active(now)
-      and @token.position == own.position
-      and now - own.renewed_at < 15m
-      and own.renewed_at - now < 15m)
+  // It's let in exactly when its token is neither stale nor expired.
+  claim succeeds == @is_signed_in(state, now)
 
   // A device whose session is over is told the true reason.
   claim if state.sessions.row(@token.session_id)?.as_of(now).ending is some(ending) {

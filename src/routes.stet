@@ -1,6 +1,5 @@
 // The HTTP API. README.md describes it for callers.
 import codec
-import error
 import json { Json }
 import settings
 import server/http { Created, Reply, Request, Response }
@@ -8,7 +7,8 @@ import server/verbs { Verbs }
 import ./callers { Application, Bearer, Device, Renewer }
 import ./listing { Listing }
 import ./policy { Policy }
-import ./session { DeviceName, Position, Reason, Session, User }
+import ./replies { Identity }
+import ./session { DeviceName, Position, Session, User }
 import ./state { database }
 import ./tokens { Signer, Token }
 
@@ -86,30 +86,22 @@ fn renew(caller: Renewer) -> Grant {
   }
 }
 
-data Identity is Json { session_id: Text, user: Text }
-
 fn identify(device: Device, request: Request) -> Identity {
   now = Clock.now()
-  (session_id, own) = database.read(request, state => device.session(state, now))
-  Identity { session_id, user: own.user }
+  database.read(request, state => replies.identify(state, device, now))
 }
 
 data Wanted is http.Query { from: Text = "" }
 
 fn list(device: Device, request: Request, wanted: Wanted) -> Listing {
   now = Clock.now()
-  database.read(request, state => {
-    (own_id, own) = device.session(state, now)
-    listing.list(state, own.user, own_id, wanted.from, now)
-  })
+  database.read(request, state => replies.list(state, device, wanted.from, now))
 }
 
 // Ending a session twice does no harm, so this stores no response under an idempotency key.
 fn end(device: Device, id: Str) {
   database.change(device.by, (state, tx) => {
-    (own_id, own) = device.session(state, tx.now)
-    reason: Reason = if id == own_id { :signed_out } else { :revoked }
-    if not state.end(own.user, id, reason, tx.now) { fail error.not_found() }
+    replies.end(edit state, device, id, tx.now)
     tx.allow_when_full()
   })
 }
