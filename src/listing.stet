@@ -35,7 +35,7 @@ spec fn Entry.describes(self, state: State, user: Str, current_id: Str, now: Mom
 }
 
 // A cursor is the place of the last ending on a page. Any other text gets the first page.
-fn page_end(cursor: Str) -> Text {
+pub fn page_end(cursor: Str) -> Text {
   after_every_place = "g"
   if Moment.from_sort_key(cursor.first_bytes(16)) is none { after_every_place } else { cursor }
 }

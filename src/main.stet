@@ -10,6 +10,7 @@ import server/jobs
 import server/saved_state
 import ./callers { Bearer }
 import ./policy { Policy }
+import ./privacy
 import ./routes
 import ./state { database, handle_due }
 import ./tokens { Signer }

@@ -1,0 +1,43 @@
+// The proofs stop at the handlers, so this compares what the real server sends, byte for byte.
+import server/scenarios { Reply, TestClient, anonymous, as_user }
+import server/two_worlds
+import ./clients { end, renew, secrets, sign_in, using }
+import ./main
+
+with scenarios
+
+fn with_server(scene: fn()) {
+  scenarios.run(main.main, settings: secrets + ["MAX_DEVICES=2"], scene)
+}
+
+fn holder(name: Str, grant: Reply, token: Str) -> TestClient {
+  as_user(name).with_header("authorization", "Bearer {grant.text_at(token)}")
+}
+
+// The outsider's name is the start of Ann's, so that their sessions are neighbors in each index.
+test "nobody else can tell that Ann has signed in, or that a session of hers has ended" {
+  set_time_limit(120s)
+  two_worlds.run(with_server, worlds => {
+    ann = sign_in("ann", "laptop")
+    for _ in 0..51 { _ = sign_in("an", "old phone") }
+    (phone, laptop) = (sign_in("an", "phone"), sign_in("an", "laptop"))
+    hidden = worlds.secretly(
+      owner: holder("ann", ann, "access_token"),
+      outsiders: [
+        holder("phone", phone, "access_token"),
+        holder("laptop", laptop, "renewal_token"),
+        anonymous(),
+      ],
+      () => {
+        stolen = sign_in("ann", "phone")
+        _ = renew(renew(stolen))
+        expect renew(stolen).status() == 401
+        sign_in("ann", "tablet")
+      },
+    )
+
+    expect end(by: phone, target: hidden).status() == 404
+    cursor = using(phone).get("/sessions").text_at("next")
+    worlds.also_get(["/sessions?from={cursor}", "/sessions?from=8{"7".repeat(15)}"])
+  })
+}
