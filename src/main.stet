@@ -15,6 +15,9 @@ import ./routes
 import ./state { database, handle_due }
 import ./tokens { Signer }
 
+// No other route can hand out a token.
+claim never uses Signer.sign except [routes.start, routes.renew]
+
 fn add_routes(edit router: http.Router<Bearer>) {
   routes.add_routes(edit router)
   router.background(() => jobs.when_due(database, s => s.sessions.times(it => it.due), handle_due))

@@ -3,14 +3,15 @@ import codec
 import json { Json }
 import settings
 import server/http { Created, Reply, Request, Response }
+import server/saved_state { Database }
 import server/verbs { Verbs }
 import ./callers { Application, Bearer, Device, Renewer }
 import ./listing { Listing }
 import ./policy { Policy }
 import ./replies { Identity }
-import ./session { DeviceName, Position, Session, User }
-import ./state { database }
-import ./tokens { Signer, Token }
+import ./session { DeviceName, Position, Renewal, Session, User }
+import ./state { State, database }
+import ./tokens { Purpose, Signer, Token }
 
 fn policy() -> Policy { settings.Given<Policy>.get() }
 
@@ -25,7 +26,23 @@ pub fn add_routes(edit router: http.Router<Bearer>) {
 // A change can't use the key, so these are signed before it, and only sent if it allows.
 data Signed { session_id: Text, renewal_token: Text, access_token: Text }
 
+spec fn was_signed(text: Str, purpose: Purpose, session_id: Str, position: Int) -> Bool {
+  any Signer.sign(_, token) returned signed {
+    signed == text
+      and token.purpose == purpose
+      and token.session_id == session_id
+      and token.position == position
+  }
+}
+
 fn sign(session_id: Str, position: Position) -> Signed {
+  // Each text is the signed token for its own purpose, at this position of this session.
+  claim if succeeds {
+    result.session_id == session_id
+      and was_signed(result.renewal_token, :renewal, session_id, position)
+      and was_signed(result.access_token, :access, session_id, position)
+  }
+
   signer = settings.Given<Signer>.get()
   Signed {
     session_id,
@@ -59,6 +76,16 @@ fn grant(signed: Signed, session: Session) -> Grant {
 data NewSession is Json { user: User, device: DeviceName }
 
 fn start(app: Application, request: Request, new: NewSession) -> Response {
+  // The session is for the user and the device that the application named.
+  claim before State.start(_, _, user, device, _, _) { user == new.user and device == new.device }
+
+  // Its grant has that session's first tokens.
+  claim before grant(signed, session) {
+    State.start(id: signed.session_id) returned session
+      and was_signed(signed.renewal_token, :renewal, signed.session_id, 0)
+      and was_signed(signed.access_token, :access, signed.session_id, 0)
+  }
+
   id = codec.hex(Random.bytes(16))
   first = sign(id, 0)
   database.write(request, app.by, (state, tx) => {
@@ -71,9 +98,40 @@ fn start(app: Application, request: Request, new: NewSession) -> Response {
 // This isn't a `database.write`, which would discard the ending along with the refusal, and would
 // let an idempotency key answer for a spent token.
 fn renew(caller: Renewer) -> Grant {
+  // The decision is about the token that was presented.
+  claim before State.renew(_, id, position, _, _) {
+    id == caller.token.session_id and position == caller.token.position
+  }
+
+  // Tokens are sent exactly when a renewal or a retry has been allowed and saved.
+  claim succeeds
+    == any Database<State>.change<(Renewal, Session)?>(_, _) returned saved {
+      saved is some((:replaced | :repeated, _))
+    }
+
+  claim if succeeds {
+    any State.renew(_, _, _, _, _) returned answer { answer is some((:replaced | :repeated, _)) }
+  }
+
+  // They're the next in the chain.
+  claim if succeeds {
+    was_signed(result.renewal_token, :renewal, caller.token.session_id, caller.token.position + 1)
+      and was_signed(
+        result.access_token,
+        :access,
+        caller.token.session_id,
+        caller.token.position + 1,
+      )
+  }
+
   presented = caller.token
   replacement = sign(presented.session_id, presented.position + 1)
   answer = database.change(caller.by, (state, tx) => {
+    // It goes by the change's own time, and the operator's settings.
+    claim before State.renew(_, _, _, now, limits) {
+      now == old tx.now and policy() returned limits
+    }
+
     renewed = state.renew(presented.session_id, presented.position, tx.now, policy())
     if renewed is some((:refused(_), _)) { tx.allow_when_full() }
     renewed
@@ -87,6 +145,9 @@ fn renew(caller: Renewer) -> Grant {
 }
 
 fn identify(device: Device, request: Request) -> Identity {
+  claim if succeeds { replies.identify returned result }
+  claim before replies.identify(_, _, now) { Clock.now returned now }
+
   now = Clock.now()
   database.read(request, state => replies.identify(state, device, now))
 }
@@ -94,12 +155,20 @@ fn identify(device: Device, request: Request) -> Identity {
 data Wanted is http.Query { from: Text = "" }
 
 fn list(device: Device, request: Request, wanted: Wanted) -> Listing {
+  claim if succeeds { replies.list(cursor: wanted.from) returned result }
+  claim before replies.list(_, _, _, now) { Clock.now returned now }
+
   now = Clock.now()
   database.read(request, state => replies.list(state, device, wanted.from, now))
 }
 
 // Ending a session twice does no harm, so this stores no response under an idempotency key.
 fn end(device: Device, id: Str) {
+  // A 204 means that this session's ending has been saved.
+  claim if succeeds {
+    replies.end(id: id) returned _ and Database.change returned _
+  }
+
   database.change(device.by, (state, tx) => {
     replies.end(edit state, device, id, tx.now)
     tx.allow_when_full()
