@@ -82,16 +82,18 @@ fn arrange(entries: [Entry], end: Str) -> Listing {
   claim result.ended.size <= 50
   claim if result.next is not none { result.next == result.ended.last()?.place() }
 
-  active = entries.filter(it => it.reason is none).sorted_by(it => it.renewed_at).reversed()
-  ended = entries
-    .filter(it => it.place() is some(at) and at < end)
-    .sorted_by(it => it.place() else "")
-    .reversed()
-  Listing {
-    active,
-    ended: ended.first_items(page_size),
-    next: if ended.size > page_size { ended[page_size - 1].place() } else { none },
-  }
+  var active = entries.filter(it => it.reason is none)
+  active.sort_by(it => it.renewed_at)
+  active.reverse()
+
+  // This is the order of their places, without making a text for each comparison.
+  var ended = entries.filter(it => it.place() is some(at) and at < end)
+  ended.sort_by(it => (it.ended_at else Moment.epoch(), it.id[..]))
+  ended.reverse()
+
+  next = if ended.size > page_size { ended[page_size - 1].place() } else { none }
+  ended.truncate(page_size)
+  Listing { active, ended, next }
 }
 
 fn Entry.place(self) -> Text? { place(try @ended_at, @id) }
