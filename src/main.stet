@@ -9,6 +9,7 @@ import server/http
 import server/jobs
 import server/saved_state
 import ./callers { Bearer }
+import ./harms
 import ./policy { Policy }
 import ./privacy
 import ./routes

@@ -62,6 +62,12 @@ data Grant is Json {
 }
 
 fn grant(signed: Signed, session: Session) -> Grant {
+  // It names the session and its owner, and gives the moment when each token really stops working.
+  claim result.session_id == signed.session_id and result.user == session.user
+  claim result.expires_at == session.expires_at
+  claim result.renew_before == min(session.idle_at, session.expires_at)
+  claim result.access_expires_at == min(session.renewed_at + 15m, result.renew_before)
+
   Grant {
     session_id: signed.session_id,
     user: session.user,
@@ -109,8 +115,11 @@ fn renew(caller: Renewer) -> Grant {
       saved is some((:replaced | :repeated, _))
     }
 
+  // The grant is made from the saved session alone, so a retry's has the same times.
   claim if succeeds {
-    any State.renew(_, _, _, _, _) returned answer { answer is some((:replaced | :repeated, _)) }
+    any State.renew(_, _, _, _, _) returned answer {
+      answer is some((:replaced | :repeated, saved)) and grant(session: saved) returned result
+    }
   }
 
   // They're the next in the chain.
