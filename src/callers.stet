@@ -18,6 +18,16 @@ pub fn sign_in(
   app_token: config.Tokens,
   signer: Signer,
 ) -> auth.SignIn<Bearer> {
+  // Nobody is taken for the application without its token, or for a device without a signed one.
+  claim before known(_, bearer) {
+    match bearer {
+      :application => auth.verify_token returned some(_)
+      :device(token) => any Signer.verify(_, _) returned some((signed, _)) { signed == token }
+    }
+  }
+
+  claim if result is :known(_) { known called }
+
   if auth.verify_token(request.bearer(), app_token) is some(evidence) {
     return known(evidence, :application)
   }

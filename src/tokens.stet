@@ -27,6 +27,9 @@ pub fn Signer.from_settings() -> Signer {
 
 // The same token always gets the same text.
 pub fn Signer.sign(self, token: Token) -> Text {
+  // The signature covers the whole label.
+  claim before Keys.sign(key, message) { identical(key, @key) and message == token.label().bytes }
+
   label = token.label()
   :ok(signature) = Keys.sign(@key, label) else fail error.unavailable("couldn't sign a token")
   "{label}.{codec.hex(signature)}"
@@ -34,6 +37,14 @@ pub fn Signer.sign(self, token: Token) -> Text {
 
 // Returns what the text says, unless it isn't a token that was signed with this key.
 pub fn Signer.verify(self, text: Str) -> (Token, auth.Proof)? {
+  // All that it returns was read from a label whose signature has been checked with this key.
+  claim if succeeds and result is some((token, _)) {
+    parse_label(text.cut('.').0) == token
+      and any auth.verify_mac(_, key, message, _) returned some(_) {
+        identical(key, @key) and message == text.cut('.').0.bytes
+      }
+  }
+
   (label, signature) = text.cut('.')
   evidence = try auth.verify_mac("device", @key, label, try codec.from_hex(try signature))
   (try parse_label(label), evidence)
@@ -48,6 +59,12 @@ fn parse_label(label: Str) -> Token? {
     session_id,
     position: try Position.of(try position.to_int()),
   }
+}
+
+// So no token can pass for one with another purpose, session or position. A session's id is hex.
+pub proof fn label_reads_back(token: Token) {
+  require not token.session_id.has('_')
+  claim parse_label(token.label()) == token
 }
 
 test "a label reads back" (purpose: Purpose, id: [u8; 16], position: Position) {
