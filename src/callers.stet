@@ -6,7 +6,7 @@ import server/credentials
 import server/http { SignedIn }
 import server/verbs
 import ./session { Reason, Session }
-import ./state { State }
+import ./state { State, application_account, device_account_prefix }
 import ./tokens { Signer, Token }
 
 // What a request's bearer token turned out to be. For a device, that only means that this service
@@ -47,8 +47,8 @@ fn known(evidence: auth.Proof, bearer: Bearer) -> auth.SignIn<Bearer> {
 
 fn account_id(bearer: Bearer) -> Text {
   match bearer {
-    :application => "application"
-    :device(token) => "session:{token.session_id}"
+    :application => application_account
+    :device(token) => device_account_prefix + token.session_id
   }
 }
 

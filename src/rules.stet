@@ -1,6 +1,10 @@
 // The rules that every change to the stored sessions keeps, whichever route or job makes it. Each
-// is proved, and also checked before the change is saved.
+// is checked before the change is saved, and all but the last are also proved.
 part of state
+
+// A change's `tx.user_id` says whose token it was made with. A device's ends in its session's id.
+pub const application_account = "application"
+pub const device_account_prefix = "session:"
 
 pub State is saved_state.Stored {
   fn rules(before: State, after: State, edit tx: Tx) {
@@ -163,5 +167,31 @@ pub State is saved_state.Stored {
 
     // No session vanishes from its owner's list until it has been over for 365 days.
     proved require kept_history
+
+    // A proof can't tie `tx.user_id` to the token that a handler was given.
+    by_right = sessions.all_changes(before.sessions, (id, _, later) => {
+      before.lets(tx.user_id, id, later else return true, tx.now)
+    })
+
+    tx.guard_rule("a session is only changed by someone who may", by_right)
+  }
+}
+
+// Whether this account may save `session` under the id. An ending's reason says who brought it.
+fn State.lets(self, account: Str, id: Str, session: Session, now: Moment) -> Bool {
+  was = @sessions.get(id) else return account == application_account
+  own_id = account.strip_prefix(device_account_prefix)
+  if session.position != was.position and own_id != id { return false }
+
+  ending = session.ending else return true
+  match ending.reason {
+    :idle | :lifetime_over => true
+    :device_limit => account == application_account
+    :signed_out | :token_reused | :out_of_step => own_id == id
+    :revoked => own_id is some(other)
+      and other != id
+      and @sessions.get(other) is some(own)
+      and own.user == was.user
+      and own.ending_by(now) is none
   }
 }

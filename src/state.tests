@@ -22,8 +22,8 @@ test "a lowered cap applies at the next sign-in, even if the devices are tied" {
 
 // The tests below break each of `State.rules` on purpose, so that it's noticed if one is weakened.
 
-fn rule_broken_by(before: State, after: State, now: Moment) -> Text {
-  var tx = saved_state.fake_tx("", now)
+fn rule_broken_by(before: State, after: State, now: Moment, by: Str = "session:a") -> Text {
+  var tx = saved_state.fake_tx(by, now)
   with settings.Given<Policy> = settings.give(Policy {}) {
     saved_state.run_rules(before, after, edit tx)
   }
@@ -31,14 +31,20 @@ fn rule_broken_by(before: State, after: State, now: Moment) -> Text {
   tx.broken_rule.map(rule => "{rule.text()}") else ""
 }
 
-// The same, for a change to one session.
-fn broken_rule(earlier: Session?, later: Session?, now: Moment, others: [Session] = []) -> Text {
+// The same, for a change to the session "a".
+fn broken_rule(
+  earlier: Session?,
+  later: Session?,
+  now: Moment,
+  others: [Session] = [],
+  by: Str = "session:a",
+) -> Text {
   var before = State {}
   for i, other in others { before.sessions.insert("other {i}", other) }
   var after = copy before
   if earlier is some(was) { before.sessions.insert("a", was) }
   if later is some(session) { after.sessions.insert("a", session) }
-  rule_broken_by(before, after, now)
+  rule_broken_by(before, after, now, by)
 }
 
 fn started(user: User, since_start: Duration) -> Session {
@@ -107,7 +113,7 @@ test "a session that has reached a deadline can't come back, even before that's 
 
 test "a new session starts now, with the operator's limits" {
   rule = "a new session gets the operator's limits"
-  expect broken_rule(none, under(Policy {}), at(0s)) == ""
+  expect broken_rule(none, under(Policy {}), at(0s), by: "application") == ""
   expect broken_rule(none, under(Policy {}), at(1ms)) == rule
   expect broken_rule(none, under(Policy { idle_limit: 24h * 15 }), at(0s)) == rule
   expect broken_rule(none, under(Policy { lifetime: 24h * 91 }), at(0s)) == rule
@@ -120,13 +126,19 @@ test "the tenth device is let in, and only the eleventh needs another to make wa
   evicted.end(:device_limit, at(0s))
   nine = List.filled(9, phone) + [started("bo", 0s), evicted]
   ten = nine + [phone]
-  expect broken_rule(none, phone, at(0s), nine) == ""
+  expect broken_rule(none, phone, at(0s), nine, by: "application") == ""
   expect broken_rule(none, phone, at(0s), ten) == "no session is added past the cap"
-  expect broken_rule(phone, evicted, at(0s), ten) == ""
+  expect broken_rule(phone, evicted, at(0s), ten, by: "application") == ""
   expect broken_rule(phone, evicted, at(0s), nine) == "no device makes way while there is room"
 
   // Someone who is over a cap that was lowered can still renew.
   expect broken_rule(phone, renewed(phone, 1h), at(1h), ten) == ""
+}
+
+table account_that_ends(reason: Reason) -> Str {
+  :device_limit => "application"
+  :revoked      => "session:other 0"
+  else          => "session:a"
 }
 
 test "a session that's cut short has the true time, and doesn't pass for one that ran out" {
@@ -135,7 +147,7 @@ test "a session that's cut short has the true time, and doesn't pass for one tha
   reason = each(Reason.all)
   var ended = copy phone
   ended.end(reason, at(1h))
-  expect broken_rule(phone, ended, at(1h), List.filled(10, phone))
+  expect broken_rule(phone, ended, at(1h), List.filled(10, phone), account_that_ends(reason))
     == if reason is :idle | :lifetime_over { rule } else { "" }
   expect broken_rule(phone, ended, at(each(1h - 1ms, 1h + 1ms))) == rule
 }
@@ -157,4 +169,29 @@ test "a reused token can't take another device with it" {
   expect rule_broken_by(before, after, at(1h)) == ""
   expect after.end("ann", "b", :revoked, at(1h))
   expect rule_broken_by(before, after, at(1h)) == "a reused token ends only its own session"
+}
+
+test "only the right caller can start, renew or end a session" {
+  phone = under(Policy {})
+  var signed_out = copy phone
+  signed_out.end(:signed_out, at(0s))
+
+  // The first is another device of Ann's. Then come Bo's, and two of hers that are over.
+  others = [phone, started("bo", 0s), signed_out, under(Policy { idle_limit: 1h })]
+  callers: List<Text> = ["", "application", "session:a", "session:gone"]
+  for by in callers + List.filled_by(others.size, i => "session:other {i}") {
+    expect broken_rule(none, phone, at(0s), others, by) == refused_unless(by == "application")
+    expect broken_rule(phone, renewed(phone, 1h), at(1h), others, by)
+      == refused_unless(by == "session:a")
+    for reason in Reason.all.filter(it => it is not :idle | :lifetime_over) {
+      var ended = copy phone
+      ended.end(reason, at(1h))
+      expect broken_rule(phone, ended, at(1h), others[..] + List.filled(8, phone), by)
+        == refused_unless(by == account_that_ends(reason))
+    }
+  }
+}
+
+fn refused_unless(may: Bool) -> Str {
+  if may { "" } else { "a session is only changed by someone who may" }
 }
