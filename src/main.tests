@@ -89,6 +89,26 @@ test "a made-up token does nothing" {
   })
 }
 
+test "a made-up access token shows nothing, and ends nothing" {
+  with_server(() => {
+    (ann, bo) = (sign_in("ann"), sign_in("bo"))
+    id = ann.text_at("session_id")
+    stranger = bearing("access_{"0".repeat(32)}_0.{"0".repeat(64)}").get("/sessions")
+    for forged in [
+      "access_{id}_0.{"0".repeat(64)}",
+      ann.text_at("renewal_token").replace("renewal_", "access_"),
+      bo.text_at("access_token").replace(bo.text_at("session_id"), id),
+    ] {
+      thief = bearing(forged)
+      for reply in [thief.get("/session"), thief.get("/sessions"), thief.delete("/sessions/{id}")] {
+        expect reply.status() == 401 and reply.body == stranger.body
+      }
+    }
+
+    expect renew(ann).status() == 200
+  })
+}
+
 test "a token only does its own job" {
   with_server(() => {
     grant = sign_in("ann")
@@ -223,6 +243,43 @@ test "new settings don't extend a session that has started" {
   })
 }
 
+test "a new idle limit applies from a session's next renewal" {
+  with_server(() => {
+    first = sign_in("ann")
+    kill()
+    start(["IDLE_LIMIT=1h"])
+    move_clock(2h)
+    second = renew(first)
+    move_clock(1h)
+    expect refusal(renew(second)) == "idle"
+  })
+}
+
+test "a new grace period applies at once" {
+  with_server(() => {
+    first = sign_in("ann")
+    expect renew(first).status() == 200
+    kill()
+    start(["GRACE_PERIOD=5s"])
+    wait(5s)
+    expect refusal(renew(first)) == "token_reused"
+  })
+}
+
+test "neither a retry nor an access token keeps a session from going idle" {
+  scenarios.run(main, settings: secrets + ["IDLE_LIMIT=10m", "GRACE_PERIOD=1h"], () => {
+    first = sign_in("ann")
+    second = renew(first)
+    expect second.text_at("access_expires_at") == second.text_at("renew_before")
+    move_clock(9m)
+    expect renew(first).body == second.body
+    expect ["/session", "/sessions"].all(path => using(second).get(path).status() == 200)
+    move_clock(1m)
+    expect refusal(using(second).get("/session")) == "idle"
+    expect refusal(renew(first)) == "idle" and refusal(renew(second)) == "idle"
+  })
+}
+
 test "an access token names its user for 15 minutes, or until it's replaced" {
   with_server(() => {
     first = sign_in("ann")
@@ -327,6 +384,29 @@ test "someone else's session looks like one that doesn't exist" {
   })
 }
 
+test "names that are nearly the same are different people" {
+  scenarios.run(main, settings: secrets + ["MAX_DEVICES=1"], () => {
+    names: List<Str> = ["zoe", "Zoe", "zoe ", "zoe\u{0}", "zoe\u{0}8", "zoe\u{308}", "zo\u{eb}"]
+    people = names.map(name => (sign_in(name), sign_in(name)))
+    for (earlier, later) in people {
+      seen = using(later).get("/sessions")
+      expect seen.int_at("active.size") == 1 and seen.int_at("ended.size") == 1
+      expect seen.text_at("ended.0.id") == earlier.text_at("session_id")
+    }
+  })
+}
+
+test "a thief who renews just as the owner ends that session is still locked out" {
+  with_server(() => {
+    (laptop, stolen) = (sign_in("ann", "laptop"), sign_in("ann", "phone"))
+    (ending, thief) =
+      simulate(only: [], () => tasks.all(() => end(laptop, stolen), () => renew(stolen)))
+    expect ending.status() == 204
+    expect refusal(if thief.status() == 200 { renew(thief) } else { thief }) == "revoked"
+    expect refusal(renew(stolen)) == "revoked"
+  })
+}
+
 test "when two devices end each other at the same time, just one is left" {
   with_server(() => {
     devices = [sign_in("ann"), sign_in("ann")]
@@ -364,6 +444,10 @@ test "at the cap, a new device takes the place of the one renewed longest ago" {
     tablet = sign_in("ann", "tablet")
     expect refusal(renew(phone)) == "device_limit"
     expect [bo, laptop, tablet].all(grant => renew(grant).status() == 200)
+
+    // It stays out once there's room again.
+    expect end(by: renew(tablet), target: laptop).status() == 204
+    expect refusal(renew(phone)) == "device_limit"
   })
 }
 
@@ -417,5 +501,21 @@ test "whatever fails, a chain that was reported as ended stays ended" {
     if reuse.end is :status(401) { expect refusal(renew(phone)) == "token_reused" }
     if ending.end is :status(204) { expect refusal(renew(tablet)) == "revoked" }
     expect renew(laptop).status() == 200
+  })
+}
+
+test "whatever fails, a device makes way only if the new one is saved" {
+  set_time_limit(120s)
+  scenarios.run(main, settings: secrets + ["MAX_DEVICES=1"], () => {
+    phone = sign_in("ann", "phone")
+    laptop = simulate(() => sign_in("ann", "laptop"))
+    power_loss()
+    start([])
+    if laptop.end is :status(201) { expect renew(laptop).status() == 200 }
+    if stored_rows("sessions").size == 2 {
+      expect refusal(renew(phone)) == "device_limit"
+    } else {
+      expect renew(phone).status() == 200
+    }
   })
 }
