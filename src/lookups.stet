@@ -91,6 +91,4 @@ pub fn State.history(self, user: Str, end: Str, limit: u8) -> List<(Text, Sessio
 pub proof fn places_differ(a: (Text, Session), b: (Text, Session)) {
   require place_of(a) returns _, place_of(b) returns _
   claim if place_of(a) == place_of(b) { a.0 == b.0 }
-
-  prove place_of(a).bytes[16..] == a.0.bytes and place_of(b).bytes[16..] == b.0.bytes
 }

@@ -105,11 +105,7 @@ proof fn same_open_sessions(a: State, b: State, user: Str) {
   }
 
   if a.open_sessions(user) returns in_a {
-    if b.open_sessions(user) returns in_b {
-      prove every row in in_a { in_b.has(row) }
-      prove every row in in_b { in_a.has(row) }
-      same_members_sorted(in_a, in_b, (x, y) => x.0 < y.0)
-    }
+    if b.open_sessions(user) returns in_b { same_members_sorted(in_a, in_b, (x, y) => x.0 < y.0) }
   }
 }
 
@@ -121,20 +117,22 @@ proof fn same_history(a: State, b: State, user: Str, end: Str, limit: u8) {
 
   if a.history(user, end, limit) returns in_a {
     if b.history(user, end, limit) returns in_b {
-      prove every row in in_a { a.has_ended(user, row, end) and b.has_ended(user, row, end) }
-      prove every row in in_b { a.has_ended(user, row, end) and b.has_ended(user, row, end) }
       places_a = in_a.map(row => place_of(row))
       places_b = in_b.map(row => place_of(row))
+
+      // The second page skips no session that's on the first.
       prove every i in 0..in_a.size { is_on_or_after(places_a[i], places_b, limit) } by {
         prove b.has_ended(user, in_a[i], end)
       }
 
+      // The same, the other way around.
       prove every i in 0..in_b.size { is_on_or_after(places_b[i], places_a, limit) } by {
         prove a.has_ended(user, in_b[i], end)
       }
 
       same_pages(places_a, places_b, limit, limit)
-      prove in_a.size == in_b.size
+
+      // A place ends in an id, so the same places mean the same sessions.
       prove every i in 0..in_a.size { in_a[i] == in_b[i] } by {
         prove places_a[i] == places_b[i]
         places_differ(in_a[i], in_b[i])
@@ -162,12 +160,5 @@ proof fn same_pages(a: [Text], b: [Text], limit: Int, count: Int) {
   if count > 0 {
     last = count - 1
     same_pages(a, b, limit, last)
-    prove if last < a.size { last < b.size and a[last] <= b[last] } by {
-      prove is_on_or_after(a[last], b, limit)
-    }
-
-    prove if last < b.size { last < a.size and b[last] <= a[last] } by {
-      prove is_on_or_after(b[last], a, limit)
-    }
   }
 }
