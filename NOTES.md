@@ -9,10 +9,12 @@
 ## Rules that must always hold
 1. Each of my renewal tokens is replaced once. If I retry the latest one within the grace period, I get exactly the same replacement, and nothing changes.
 2. If a spent token of mine comes back in any other way, that whole chain ends, and my other devices stay signed in.
-3. No session of mine outlives its idle limit or its total lifetime, and renewing never extends the lifetime.
-4. A session that has ended never works again, and the reason that I'm shown never changes.
+3. No session of mine outlives its idle limit or its total lifetime, and renewing never extends the lifetime. Only a renewal moves the idle deadline.
+4. A session that has ended never works again, and the reason and the time that I'm shown are true, and never change. Nor do a session's device and start.
 5. Signing in never leaves me on more devices than the cap, and none is signed out to make room while there is room.
-6. Nobody else can see or end my sessions, and a made-up token does nothing.
+6. Nobody else can see or end my sessions, or learn of them from a list, a cursor or a refusal.
+7. A made-up token does nothing, and nor does an access token that's been replaced or has expired.
+8. Every device that's signed in as me is on every page of my list.
 
 ## Other rules
 - Only a renewal counts as activity. A retry doesn't, and nor does using an access token.
@@ -20,6 +22,7 @@
 - A copy that's presented within the grace period can't be told from a retry, and gets the same replacement.
 - A stale access token is refused, but ends nothing. Nor does a token that's sent to the wrong route.
 - Each sign-in is a new session, even under a device name that's in use. User names are compared byte for byte.
+- Active sessions are listed by their last renewal, latest first. Endings at the same moment are ordered by id. A `from` that doesn't begin as a cursor does gets the first page.
 - Ending a session that's already over gets 204, and keeps its first reason.
 - A changed `LIFETIME` applies to new sessions, a changed `IDLE_LIMIT` from each session's next renewal, and a lowered `MAX_DEVICES` from the person's next sign-in. A changed `GRACE_PERIOD` applies at once.
 - If the clock is set back, the grace period and an access token's 15 minutes also count backward from the renewal, and no further. A deadline's ending is saved within seconds, and then stands.

@@ -56,18 +56,50 @@ A listed session has `id`, `device`, `is_current`, `started_at`, `renewed_at`, `
 A 401 may also say `access_expired`, which calls for a renewal, or `unknown_session` or `wrong_kind_of_token`. A token that this service didn't sign gets a plain 401.
 
 ## What's proved
-These are about the decisions and the stored sessions, and assume that the library's store works.
+The proofs assume that the library's store, router and signatures work. They cover the calls that return, and don't rule out a panic, which fails one request.
 
-- A renewal is allowed exactly when the session is active and the token is its current one. A retry is forgiven exactly when the session is active, the token is the latest spent one, and it's within the grace period, and it changes nothing. Both leave the chain at the position after the token that was presented.
-- Any other spent token ends an active session as `token_reused`. No renewal touches another session.
-- Neither a renewal nor an access token is accepted from the idle limit or the end of the lifetime on.
-- No route or job can move a session's lifetime, give it to someone else, make a spent token current again, change a session that has ended, or delete one until 365 days after it ended. These five are also checked on every change.
-- Starting a session leaves the person within the cap, and signs out nobody else. Making room ends no more sessions than it has to.
-- Ending a session in a person's name works on any of theirs, and on no one else's.
+**Renewing** (src/session.stet, src/state.stet, src/harms.stet)
+- A token is replaced exactly when it's the current one of an active session. A retry is forgiven exactly when the session is active, the token is the latest spent one, and it's within the grace period. A retry changes nothing.
+- Any other spent token ends an active session as `token_reused`, and one from further on than the chain has come ends it as `out_of_step`. No renewal touches another session.
+- A chain never forks. Once a token's replacement has been spent, presenting that token locks out every holder.
+
+**Signing in** (src/state.stet)
+- The new session is saved, is active, and has the named user and device.
+- The person is left within the cap. None of their devices is signed out while there is room, and at the cap only as many as it takes, starting with the one renewed longest ago. A session that has run out takes up no place. Nobody else is signed out.
+
+**Access tokens, lists and endings** (src/callers.stet, src/replies.stet, src/listing.stet)
+- An access token works exactly when it's the newest one of an active session, and is within 15 minutes of being handed out. If its session is over, the refusal has the true reason.
+- A device can end any of its owner's sessions, and no other. The reason is `signed_out` for its own and `revoked` for another, unless the session was over already.
+- A session that runs out has the reason and the time of the deadline that came first, however late that's noticed.
+- Each entry of a list is a true account of one of the person's own sessions, and every page has all of their active ones.
+
+**Privacy** (src/privacy.stet)
+- What a device is told of who it is, its list with its order and cursor, the decision on its renewal, and the result of ending a session are the same whatever sessions other people have. That includes refusals. It says nothing of how long a reply takes, or of a disk that others have filled.
+
+**Every route and job,** including one that's added later (src/rules.stet)
+- A session's owner, device, start and lifetime never change, and a spent token is never current again.
+- A new session gets the operator's limits, and is never added past the cap. None is ended as `device_limit` by a change that leaves a place empty.
+- The idle deadline moves only when one token is spent, and then to the idle limit from that moment.
+- A session that has reached a deadline can't be renewed or given another ending, even before its own is saved. One that's cut short is dated at that moment, and is never said to have run out.
+- A change that ends a chain for reuse touches no other session.
+- An ended session never changes, and isn't deleted for 365 days.
+
+These are about changes, so they say nothing of rows that were saved before a rule was added.
+
+**Handlers and tokens** (src/routes.stet, src/tokens.stet, src/callers.stet)
+- A caller is taken for a device only by a label whose signature was checked, and a label reads back as the purpose, session and position that it was made from. A caller is taken for the application only after its token was checked.
+- A renewal is decided on the presented token, the change's time and the operator's settings. Its handler returns a grant exactly when a renewal or a retry was allowed and saved. That grant has the next tokens in the chain, and the saved session's deadlines.
+- Only signing in and renewing can sign a token.
+
+## What's checked at run time
+- Each change is checked for who made it. Only the application can start a session or end one as `device_limit`. Only a session's own tokens can renew it, or end it as `signed_out`, `token_reused` or `out_of_step`. Only another active session of the same person can end it as `revoked`. This isn't proved for a route that's added later.
+- The proved rules on every route and job are also checked on each change. A change that breaks any rule saves nothing, and gets 500.
+- Each list checks that the store gave no ended session twice, which the proof of privacy relies on.
 
 ## What's only tested
-- Signing and checking tokens: that a forged one does nothing, that a retry's reply is the same byte for byte, and that no token is saved or logged.
-- That each route passes the right person, token, time and settings to the proved decisions.
-- What the list shows, and that it shows only the person's own sessions.
-- Which device makes way at the cap, and that one which has already run out goes first. The reasons other than `token_reused` are only tested too.
+- HTTP and JSON: which handler and kind of token each route has, reading the bearer token, and turning a decision into a status and a body. So it's tested that a retry's reply is the same byte for byte, and that an outsider is sent the same bytes whether or not someone else has signed in.
+- That a forged signature fails its check, and that no token is saved or logged.
+- Reading the settings, and their defaults.
+- The order of a list, and that following the cursors shows each ended session once.
+- That the background job runs when a session is due. What it then does is proved.
 - Calls at the same time, crashes, power failures and a full disk, in simulation. Generated histories are compared with a plain model, and test/real_server.py runs the built program on its largest account.
