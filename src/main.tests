@@ -435,6 +435,16 @@ test "what can't be saved isn't acknowledged, and spends no token" {
   })
 }
 
+test "a retry gets its replacement even if the disk has filled since the renewal" {
+  with_server(() => {
+    first = sign_in("ann")
+    second = renew(first)
+    set_disk_fault(:full)
+    expect sign_in("bo").status() == 507
+    expect renew(first).body == second.body
+  })
+}
+
 test "at the cap, a new device takes the place of the one renewed longest ago" {
   scenarios.run(main, settings: secrets + ["MAX_DEVICES=2"], () => {
     bo = sign_in("bo")
