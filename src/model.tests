@@ -1,6 +1,6 @@
 // Runs generated histories on the real server and on a plain model of SPEC.md, which keeps every
 // token that it has seen in a list, and calls nothing of the server's.
-import server/scenarios { Reply, checkpoint, kill, move_clock, start }
+import server/scenarios { Reply, checkpoint, kill, move_clock, set_disk_fault, start }
 import ./clients { end, refusal, renew, secrets, sign_in, using }
 import ./main
 
@@ -39,6 +39,14 @@ fn from_end(size: Int, pick: Pick) -> Int { size - 1 - pick % size }
 
 fn Chain.newest(self) -> Reply { @grants[@grants.size - 1] }
 
+// A request that changes nothing has nothing to save, so a full disk makes no difference to it.
+fn on_a_full_disk(request: fn() -> Reply) -> Reply {
+  set_disk_fault(:full, optional: true)
+  reply = request()
+  set_disk_fault(:ok)
+  reply
+}
+
 fn Model.join(edit self, owner: Person) {
   var active = List<Int>()
   for i, chain in @chains {
@@ -64,6 +72,7 @@ fn Model.present(edit self, chain_pick: Pick, token_pick: Pick) {
   edit chain = @chains[at]
   token = from_end(chain.grants.size, token_pick)
   reply = renew(chain.grants[token])
+  expect on_a_full_disk(() => renew(chain.grants[token])).body == reply.body
   if chain.reason is some(reason) {
     expect refusal(reply) == reason
   } else if token == chain.grants.size - 1 {
@@ -105,6 +114,9 @@ fn Model.finish(edit self, by_pick: Pick, target_pick: Pick) {
       @chains[target].reason = if by == target { "signed_out" } else { "revoked" }
     }
   }
+
+  again = on_a_full_disk(() => end(@chains[by].newest(), @chains[target].newest()))
+  expect again.status() == if by == target { 401 } else { reply.status() }
 }
 
 fn Model.pass(edit self, minutes: Int) {
