@@ -497,6 +497,20 @@ test "whatever fails, a retry gets the replacement that was sent, if one was" {
   })
 }
 
+// A retry writes nothing itself, so it mustn't be answered before the renewal is safely on disk.
+test "whatever fails, a replacement that any of several tabs was sent still works" {
+  set_time_limit(120s)
+  scenarios.run(main, settings: secrets + ["GRACE_PERIOD=7d"], () => {
+    first = sign_in("ann")
+    replies = simulate(() => tasks.map_index(2, _ => renew(first)))
+    power_loss()
+    start([])
+    for reply in replies {
+      if reply.end is :status(200) { expect renew(reply).status() == 200 }
+    }
+  })
+}
+
 test "whatever fails, a chain that was reported as ended stays ended" {
   set_time_limit(120s)
   with_server(() => {

@@ -59,10 +59,15 @@ spec fn State.active_count(self, user: Str, now: Moment) -> Int {
   @active_sessions(user, now).size()
 }
 
+// The store would write and sync even a row that hasn't changed, which a full disk refuses.
+fn State.save(edit self, id: Str, session: Session) {
+  if @sessions.get(id) != session { @sessions.put(id, session) }
+}
+
 fn State.settle(edit self, id: Str, now: Moment) {
   var session = @sessions.get(id) else panic("an id from an index has a session")
   session.settle(now)
-  if session.ending is not none { @sessions.put(id, session) }
+  @save(id, session)
 }
 
 // The step for a session whose time in the index `due` has come.
@@ -281,7 +286,7 @@ pub fn State.renew(
 
   var session = try @sessions.get(id)
   renewal = session.renew(presented, now, policy)
-  @sessions.put(id, session)
+  @save(id, session)
   (renewal, session)
 }
 
@@ -307,6 +312,6 @@ pub fn State.end(edit self, user: Str, id: Str, reason: Reason, now: Moment) -> 
   var session = @sessions.get(id) else return false
   if session.user != user { return false }
   session.end(reason, now)
-  @sessions.put(id, session)
+  @save(id, session)
   true
 }
