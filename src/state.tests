@@ -20,6 +20,14 @@ test "a lowered cap applies at the next sign-in, even if the devices are tied" {
   expect state.reason("0") is none
 }
 
+test "a session that ran out a year ago is deleted, even if its ending could never be saved" {
+  var state = State {}
+  _ = state.start("a", "ann", "phone", at(0s), Policy { idle_limit: 1h })
+  var tx = saved_state.fake_tx("", at(1h + 24h * 365))
+  handle_due(edit state, edit tx, "a")
+  expect not state.sessions.has("a")
+}
+
 // The tests below break each of `State.rules` on purpose, so that it's noticed if one is weakened.
 
 fn rule_broken_by(before: State, after: State, now: Moment, by: Str = "session:a") -> Text {
