@@ -72,9 +72,10 @@ fn State.settle(edit self, id: Str, now: Moment) {
 
 // The step for a session whose time in the index `due` has come.
 pub fn handle_due(edit state: State, edit tx: Tx, id: Str) {
-  // It saves the ending that a deadline has brought, or deletes a session that ended 365 days ago.
+  // It deletes any session that has been over for 365 days, even if there was never room to save
+  // its ending. Otherwise it saves the ending that a deadline has brought.
   claim if (old state).sessions.row(id) is some(was) {
-    if was.ending is some(ending) and tx.now >= ending.at + 24h * 365 {
+    if was.as_of(tx.now).ending is some(ending) and tx.now >= ending.at + 24h * 365 {
       state.sessions.row(id) is none
     } else {
       state.sessions.row(id) == was.as_of(tx.now)
