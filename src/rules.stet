@@ -160,7 +160,8 @@ pub State is saved_state.Stored {
 
     history_lasts = sessions.all_changes(before.sessions, (_, earlier, later) => {
       was = earlier else return true
-      later is not none or (was.ending is some(ending) and tx.now >= ending.at + 24h * 365)
+      later is not none
+        or (was.ending_by(tx.now) is some(ending) and tx.now >= ending.at + 24h * 365)
     })
 
     kept_history = tx.keeps_rule("a session is kept for a year after it ends", history_lasts)

@@ -85,7 +85,7 @@ pub fn handle_due(edit state: State, edit tx: Tx, id: Str) {
   claim state.sessions.differs_only_at((old state).sessions, id)
 
   session = state.sessions.get(id) else panic("a session that's due is there")
-  if session.ending is some(ending) and tx.now >= ending.at + history_period {
+  if session.ending_by(tx.now) is some(ending) and tx.now >= ending.at + history_period {
     state.sessions.remove(id)
   } else {
     state.settle(id, tx.now)

@@ -78,6 +78,10 @@ test "an ended session can't come back, and can only be deleted a year later" {
   expect broken_rule(active, none, at(year)) == too_soon
   expect broken_rule(ended, none, at(year - 1ms)) == too_soon
   expect broken_rule(ended, none, at(year)) == ""
+
+  // One that ran out counts from its deadline, even if its ending wasn't saved.
+  expect broken_rule(active, none, active.idle_at + year - 1ms) == too_soon
+  expect broken_rule(active, none, active.idle_at + year) == ""
 }
 
 // Ann's phone, which started at 0s under these limits.
