@@ -34,11 +34,14 @@ fn main() {
   policy = Policy.from_settings()
   http_config = http.Config { max_body: 65_536 }
 
+  // Every sign-in has the same caller, so a limit on one caller's keys would lock everyone out.
+  store_options = saved_state.Options { max_idempotency_keys_per_caller: system.no_limit }
+
   // Check the settings first, since opening the data may upgrade it, and that can't be undone.
   http_config.validate(host)
   with settings.Given<Signer> = settings.give(signer),
       settings.Given<Policy> = settings.give(policy),
-      saved_state.Store = database.open() {
+      saved_state.Store = database.open(store_options) {
     cores.each(config.core_count(port), _ => {
       http.serve(
         host,
