@@ -9,3 +9,5 @@ limits src/main.stet
   only src/tokens may use Keys.get_signing_key, Keys.sign
   only src/callers may use credentials.any_credential_text
   nobody may use saved_state.Tx.skip_proof
+  // The handlers' claims take a change that returns for one that was saved.
+  nobody may use saved_state.Tx.rollback, saved_state.Tx.dry_run
