@@ -1,10 +1,13 @@
 # Notes
 
 ## Open questions
-- **Who checks a password?** The spec doesn't say, so the application does. It holds APP_TOKEN, and can start a session for any user that it names. It has no route to end one, as after a ban.
+- **Who checks a password?** The spec doesn't say, so the application does. It holds APP_TOKEN, and can start a session for any user that it names. It has no route to end one, as after a ban or a changed password. It could only sign in as that person, and end their sessions from their list.
+- **Should a weak APP_TOKEN stop the service?** One of under 16 bytes only gets a warning in the log, and wrong guesses aren't slowed. The service could refuse to start, as it does for a short TOKEN_KEY.
 - **What happens at the cap on devices?** The new sign-in wins, and the device that was renewed longest ago is signed out. Refusing it would lock out someone whose old devices are lost.
-- **Does the grace period pause while the service is down?** It doesn't. A device whose reply was lost in a crash, and who can't retry until the grace period is over, is taken for a copy and has to sign in again.
+- **Does the grace period pause while the service is down?** It doesn't. A device whose reply was lost in a crash, and who can't retry until the grace period is over, is taken for a copy and has to sign in again. Pausing it would forgive a real copy for that much longer.
 - **How long is an ended session listed?** For 365 days. Then it's deleted, and its tokens are refused as unknown.
+- **Should one person's history have a limit?** It has none, so someone whom the application signs in without end can fill the memory, and then nobody can sign in. A limit would have to refuse their sign-ins, or forget their oldest endings early.
+- **Should restoring a backup sign everyone out?** It doesn't, unless TOKEN_KEY is changed with it. Sessions that have ended since the backup work again, and so do the tokens that were current then.
 
 ## Rules that must always hold
 1. Each of my renewal tokens is replaced once. If I retry the latest one within the grace period, I get exactly the same replacement, and nothing changes.
@@ -25,7 +28,7 @@
 - Active sessions are listed by their last renewal, latest first. Endings at the same moment are ordered by id. A `from` that doesn't begin as a cursor does gets the first page.
 - Ending a session that's already over gets 204, and keeps its first reason.
 - A changed `LIFETIME` applies to new sessions, a changed `IDLE_LIMIT` from each session's next renewal, and a lowered `MAX_DEVICES` from the person's next sign-in. A changed `GRACE_PERIOD` applies at once.
-- If the clock is set back, the grace period and an access token's 15 minutes also count backward from the renewal, and no further. A deadline's ending is saved within seconds, and then stands.
-- A `POST /sessions` that repeats an `idempotency-key` gets 409, since replies with tokens aren't stored. The other routes ignore that header.
-- If an ending can't be saved, as on a full disk, the request gets a 5xx and no tokens, and the session may go on.
-- Restoring a backup brings back the sessions, and the current tokens, that it had then. Change `TOKEN_KEY` along with it if that matters.
+- Time is the machine's clock, so setting it back makes each period end that much later. The grace period and an access token's 15 minutes also count backward from the renewal, and no further, so after a step back of over a minute a prompt retry can be taken for a copy.
+- A deadline's ending is saved within seconds, and then stands even if the clock is set back. While the store is full it may stay unsaved, and the session is still deleted on time.
+- A `POST /sessions` that repeats an `idempotency-key` within a day gets 409, since replies with tokens aren't stored. There's no limit on how many keys the application uses. The other routes ignore that header.
+- If an ending can't be saved, as on a full disk, the request gets a 5xx and no tokens, and the session may go on. A request that changes nothing, such as a retry, needs no room.

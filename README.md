@@ -10,7 +10,7 @@ An HTTP service that keeps people signed in on their devices for weeks. Your app
 
 | Setting | Default | |
 |-|-|-|
-| `APP_TOKEN` | required | Lets your application start sessions. Never give it to a device |
+| `APP_TOKEN` | required | Lets your application start sessions, for anyone. Make it long, random and different from `TOKEN_KEY`, and never give it to a device |
 | `TOKEN_KEY` | required | At least 32 random bytes, which sign every token. Keep it across restarts, since a new one signs everyone out. Whoever has it can forge tokens |
 | `GRACE_PERIOD` | `30s` | How long after a renewal its retry is forgiven. `0` forgives none |
 | `IDLE_LIMIT` | `14d` | How long a session lasts without a renewal, from `1s` to `36500d` |
@@ -19,6 +19,8 @@ An HTTP service that keeps people signed in on their devices for weeks. Your app
 | `HOST`, `PORT`, `DATA` | `127.0.0.1`, `8080`, `data` | Where it listens, and the folder for its data |
 
 It speaks plain HTTP, so put it behind a proxy that ends TLS, and set `HOSTS` to its public names. `GET /healthz` says whether it's ready.
+
+Sessions are kept in memory, at up to about 1 KB each, until a year after they end. Sign-ins get 507 once three quarters of it is used (`STET_MEMORY` sets the limit), so have your application limit how often a person can sign in.
 
 ## Using it
 
@@ -78,7 +80,7 @@ The proofs assume that the library's store, router and signatures work. They cov
 
 **Every route and job,** including one that's added later (src/rules.stet)
 - A session's owner, device, start and lifetime never change, and a spent token is never current again.
-- A new session gets the operator's limits, and is never added past the cap. None is ended as `device_limit` by a change that leaves a place empty.
+- A new session gets the operator's limits, and is never added past the cap. None is ended as `device_limit` by a change that leaves a place empty. Here a session that has run out holds its place until its ending is saved, so a new route has to save those first, as signing in does.
 - The idle deadline moves only when one token is spent, and then to the idle limit from that moment.
 - A session that has reached a deadline can't be renewed or given another ending, even before its own is saved. One that's cut short is dated at that moment, and is never said to have run out.
 - A change that ends a chain for reuse touches no other session.
@@ -88,11 +90,11 @@ These are about changes, so they say nothing of rows that were saved before a ru
 
 **Handlers and tokens** (src/routes.stet, src/tokens.stet, src/callers.stet)
 - A caller is taken for a device only by a label whose signature was checked, and a label reads back as the purpose, session and position that it was made from. A caller is taken for the application only after its token was checked.
-- A renewal is decided on the presented token, the change's time and the operator's settings. Its handler returns a grant exactly when a renewal or a retry was allowed and saved. That grant has the next tokens in the chain, and the saved session's deadlines.
+- A renewal is decided on the presented token, the change's time and the operator's settings. Its handler returns a grant exactly when a renewal or a retry was allowed and the store confirmed the change. After a 5xx, the renewal may still have been saved. That grant has the next tokens in the chain, and the saved session's deadlines.
 - Only signing in and renewing can sign a token.
 
 ## What's checked at run time
-- Each change is checked for who made it. Only the application can start a session or end one as `device_limit`. Only a session's own tokens can renew it, or end it as `signed_out`, `token_reused` or `out_of_step`. Only another active session of the same person can end it as `revoked`. This isn't proved for a route that's added later.
+- Each change is checked for who made it. Only the application can start a session or end one as `device_limit`. Only a session's own tokens can renew it, or end it as `signed_out`, `token_reused` or `out_of_step`. Only another active session of the same person can end it as `revoked`. This isn't proved for a route that's added later. The check knows which session a token is for, but not its kind or whether it's stale, which is left to each route.
 - The proved rules on every route and job are also checked on each change. A change that breaks any rule saves nothing, and gets 500.
 - Each list checks that the store gave no ended session twice, which the proof of privacy relies on.
 
@@ -100,6 +102,7 @@ These are about changes, so they say nothing of rows that were saved before a ru
 - HTTP and JSON: which handler and kind of token each route has, reading the bearer token, and turning a decision into a status and a body. So it's tested that a retry's reply is the same byte for byte, and that an outsider is sent the same bytes whether or not someone else has signed in.
 - That a forged signature fails its check, and that no token is saved or logged.
 - Reading the settings, and their defaults.
+- That each handler gives its decision the store's own state, and not a copy, and that a request which changes nothing writes nothing.
 - The order of a list, and that following the cursors shows each ended session once.
 - That the background job runs when a session is due. What it then does is proved.
-- Calls at the same time, crashes, power failures and a full disk, in simulation. Generated histories are compared with a plain model, and test/real_server.py runs the built program on its largest account.
+- Calls at the same time, crashes, power failures and a full disk, in simulation. Generated histories are compared with a plain model, and test/real_server.py runs the built program on its largest account. slow/busy_day.py, which is run by hand, signs in over 100,000 people.
