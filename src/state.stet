@@ -162,6 +162,7 @@ pub fn State.start(
   session = Session(user, device, now, policy)
   @sessions.insert(id, session)
   prove @unended(user) == kept.with_entry(id, session)
+  prove @unended(user).size() == kept.size() + 1
   prove @active_sessions(user, now).without(id) == kept
   prove @active_sessions(user, now).without(id).size() == kept.size()
   prove @active_count(user, now) <= @active_sessions(user, now).without(id).size() + 1
