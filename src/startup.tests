@@ -20,3 +20,22 @@ fn before_start(scene: fn()) {
 test "an APP_TOKEN of one letter stops the service" {
   before_start(() => { expect complaint("APP_TOKEN=a") is not none })
 }
+
+table Secret | variable: Str | least: Int {
+  app_token  | "APP_TOKEN"   | 16
+  token_key  | "TOKEN_KEY"   | 32
+}
+
+test "the service starts exactly when its secrets have enough bytes, and never shows one" {
+  secret = each(Secret.all)
+  size = each(1..=33)
+  value = each("~".repeat(size), "\u{eb}".repeat(size / 2) + "~".repeat(size % 2))
+  before_start(() => {
+    said = complaint("{secret.variable}='{value}'")
+    expect (said is none) == (size >= secret.least)
+    if said is some(words) {
+      expect words.contains(secret.variable) and words.contains("{secret.least} bytes")
+      expect not words.contains(value)
+    }
+  })
+}
