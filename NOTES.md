@@ -2,7 +2,6 @@
 
 ## Open questions
 - **Who checks a password?** The spec doesn't say, so the application does. It holds APP_TOKEN, and can start a session for any user that it names. It has no route to end one, as after a ban or a changed password. It could only sign in as that person, and end their sessions from their list.
-- **Should a weak APP_TOKEN stop the service?** One of under 16 bytes only gets a warning in the log, and wrong guesses aren't slowed. The service could refuse to start, as it does for a short TOKEN_KEY.
 - **What happens at the cap on devices?** The new sign-in wins, and the device that was renewed longest ago is signed out. Refusing it would lock out someone whose old devices are lost.
 - **Does the grace period pause while the service is down?** It doesn't. A device whose reply was lost in a crash, and who can't retry until the grace period is over, is taken for a copy and has to sign in again. Pausing it would forgive a real copy for that much longer.
 - **How long is an ended session listed?** For 365 days. Then it's deleted, and its tokens are refused as unknown.
@@ -32,3 +31,4 @@
 - A deadline's ending is saved within seconds, and then stands even if the clock is set back. While the store is full it may stay unsaved, and the session is still deleted on time.
 - A `POST /sessions` that repeats an `idempotency-key` within a day gets 409, since replies with tokens aren't stored. There's no limit on how many keys the application uses. The other routes ignore that header.
 - If an ending can't be saved, as on a full disk, the request gets a 5xx and no tokens, and the session may go on. A request that changes nothing, such as a retry, needs no room.
+- Wrong guesses at `APP_TOKEN` aren't slowed.

@@ -10,7 +10,7 @@ An HTTP service that keeps people signed in on their devices for weeks. Your app
 
 | Setting | Default | |
 |-|-|-|
-| `APP_TOKEN` | required | Lets your application start sessions, for anyone. Make it long, random and different from `TOKEN_KEY`, and never give it to a device |
+| `APP_TOKEN` | required | Lets your application start sessions, for anyone. It needs at least 16 bytes. Make it random and different from `TOKEN_KEY`, and never give it to a device |
 | `TOKEN_KEY` | required | At least 32 random bytes, which sign every token. Keep it across restarts, since a new one signs everyone out. Whoever has it can forge tokens |
 | `GRACE_PERIOD` | `30s` | How long after a renewal its retry is forgiven. `0` forgives none |
 | `IDLE_LIMIT` | `14d` | How long a session lasts without a renewal, from `1s` to `36500d` |

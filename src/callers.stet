@@ -1,5 +1,6 @@
 // Who is calling. Each kind of caller has a type, which a handler takes as its first parameter.
 import error
+import settings
 import server/auth
 import server/config
 import server/credentials
@@ -12,6 +13,16 @@ import ./tokens { Signer, Token }
 // What a request's bearer token turned out to be. For a device, that only means that this service
 // signed it. Whether it still counts depends on its session.
 pub type Bearer = application | device(Token)
+
+// Whoever guesses this token can sign in as anyone, and the library only warns of a short one.
+pub fn app_token_from_settings() -> config.Tokens {
+  is_long_enough = settings.secret("APP_TOKEN") is some(token) and token.expose().size >= 16
+  if not is_long_enough {
+    fail settings.invalid("APP_TOKEN", "set it to at least 16 bytes")
+  }
+
+  config.token_from_env("APP_TOKEN", "application")
+}
 
 pub fn sign_in(
   request: http.SignInRequest,

@@ -29,7 +29,7 @@ fn main() {
   system.private_file_modes()  // so that this machine's other users can't read what it saves
   host = settings.host("HOST") else "127.0.0.1"
   port = settings.port("PORT") else 8080
-  app_token = config.token_from_env("APP_TOKEN", "application")
+  app_token = callers.app_token_from_settings()
   signer = Signer.from_settings()
   policy = Policy.from_settings()
   http_config = http.Config { max_body: 65_536 }

@@ -53,11 +53,22 @@ def listing(grant, cursor=""):
 
 
 def bad_settings_stop_it():
-    for name, value in [("APP_TOKEN", ""), ("TOKEN_KEY", ""), ("TOKEN_KEY", "x" * 31),
+    for name, value in [("APP_TOKEN", ""), ("TOKEN_KEY", ""), ("TOKEN_KEY", "x"), ("TOKEN_KEY", "x" * 31),
                         ("IDLE_LIMIT", "0"), ("LIFETIME", "36501d"), ("GRACE_PERIOD", "soon"),
                         ("MAX_DEVICES", "0"), ("MAX_DEVICES", "1001")]:
         ran = subprocess.run([ENV["PROGRAM"]], env={**ENV, name: value}, capture_output=True, timeout=30)
         assert ran.returncode == 2 and name.encode() in ran.stderr, (name, ran)
+
+
+def the_app_token_needs_16_bytes():
+    token = secrets.token_hex(8)
+    ran = subprocess.run([ENV["PROGRAM"]], env={**ENV, "APP_TOKEN": token[:15], "DATA": "fresh"},
+                         capture_output=True, text=True, timeout=30)
+    assert ran.returncode == 2 and "APP_TOKEN" in ran.stderr and "16 bytes" in ran.stderr, ran
+    assert token[:15] not in ran.stdout + ran.stderr and not os.path.exists("fresh")
+
+    with server(APP_TOKEN=token, DATA="fresh"):
+        assert call("POST", "/sessions", token, {"user": "ann", "device": "phone"})[0] == 201
 
 
 def racing_retries_agree():
@@ -111,6 +122,7 @@ def tokens_from_another_key_or_history_are_refused():
 
 
 bad_settings_stop_it()
+the_app_token_needs_16_bytes()
 racing_retries_agree()
 the_largest_account_works()
 tokens_from_another_key_or_history_are_refused()
