@@ -14,6 +14,12 @@ type Person = ann | bo
 type Pick = Int where 0 <= it <= 2  // counts back from the newest
 type Tens = Int where 1 <= it <= 4
 
+table History | limit: Int {
+  one         | 1
+  two         | 2
+  roomy       | 1_000
+}
+
 type Action =
   | join(Person)
   | keep_up(Pick)
@@ -28,16 +34,26 @@ data Chain {
   owner: Person,
   grants: List<Reply>,
   started: Int,  // in minutes
+  started_turn: Int,
   renewed: Int,
   renewed_turn: Int,  // orders the renewals within one minute
   reason: Text? = none,
+  ended: (Int, Int) = (0, 0),  // the minute, and the turn that orders it within that
 }
 
-data Model { chains: List<Chain> = [], minute: Int = 0, turn: Int = 0 }
+const forgotten = "unknown_session"
+
+data Model { max_history: Int, chains: List<Chain> = [], minute: Int = 0, turn: Int = 0 }
 
 fn from_end(size: Int, pick: Pick) -> Int { size - 1 - pick % size }
 
 fn Chain.newest(self) -> Reply { @grants[@grants.size - 1] }
+
+fn Chain.end(edit self, reason: Str, minute: Int, turn: Int) {
+  if @reason is not none { return }
+  @reason = reason
+  @ended = (minute, turn)
+}
 
 // A request that changes nothing has nothing to save, so a full disk makes no difference to it.
 fn on_a_full_disk(request: fn() -> Reply) -> Reply {
@@ -47,6 +63,18 @@ fn on_a_full_disk(request: fn() -> Reply) -> Reply {
   reply
 }
 
+// Returns the positions of the chains on this person's list of endings, latest first.
+fn Model.endings(self, owner: Person) -> List<Int> {
+  var found = List<Int>()
+  for i, chain in @chains {
+    if chain.owner == owner and chain.reason is some(reason) and reason != forgotten {
+      found.push(i)
+    }
+  }
+
+  found.sorted_by(i => @chains[i].ended).reversed()
+}
+
 fn Model.join(edit self, owner: Person) {
   var active = List<Int>()
   for i, chain in @chains {
@@ -54,14 +82,19 @@ fn Model.join(edit self, owner: Person) {
   }
 
   if active is [a, b] {
-    @chains[if @chains[a].renewed_turn < @chains[b].renewed_turn { a } else { b }].reason =
-      "device_limit"
+    stalest = if @chains[a].renewed_turn < @chains[b].renewed_turn { a } else { b }
+    @chains[stalest].end("device_limit", @minute, @turn)
+  }
+
+  for ahead, at in @endings(owner) {
+    if ahead >= @max_history { @chains[at].reason = forgotten }
   }
 
   @chains.push(Chain {
     owner,
     grants: [sign_in(owner.name)],
     started: @minute,
+    started_turn: @turn,
     renewed: @minute,
     renewed_turn: @turn,
   })
@@ -87,7 +120,7 @@ fn Model.present(edit self, chain_pick: Pick, token_pick: Pick) {
     expect reply.body == chain.newest().body
   } else {
     expect refusal(reply) == "token_reused"
-    chain.reason = "token_reused"
+    chain.end("token_reused", @minute, @turn)
   }
 }
 
@@ -106,13 +139,11 @@ fn Model.finish(edit self, by_pick: Pick, target_pick: Pick) {
   reply = end(@chains[by].newest(), @chains[target].newest())
   if @access_refusal(@chains[by]) is some(code) {
     expect refusal(reply) == code
-  } else if @chains[by].owner != @chains[target].owner {
+  } else if @chains[by].owner != @chains[target].owner or @chains[target].reason == forgotten {
     expect reply.status() == 404
   } else {
     expect reply.status() == 204
-    if @chains[target].reason is none {
-      @chains[target].reason = if by == target { "signed_out" } else { "revoked" }
-    }
+    @chains[target].end(if by == target { "signed_out" } else { "revoked" }, @minute, @turn)
   }
 
   again = on_a_full_disk(() => end(@chains[by].newest(), @chains[target].newest()))
@@ -124,8 +155,8 @@ fn Model.pass(edit self, minutes: Int) {
   for _ in 0..minutes {
     @minute += 1
     for edit chain in @chains {
-      if chain.reason is none and @minute - chain.started == 75 { chain.reason = "lifetime_over" }
-      if chain.reason is none and @minute - chain.renewed == 45 { chain.reason = "idle" }
+      if @minute - chain.started == 75 { chain.end("lifetime_over", @minute, chain.started_turn) }
+      if @minute - chain.renewed == 45 { chain.end("idle", @minute, chain.renewed_turn) }
     }
   }
 }
@@ -148,16 +179,17 @@ fn Model.compare(self) {
       shown.push((reply.text_at("ended.{i}.id"), reply.text_at("ended.{i}.reason")))
     }
 
-    own = @chains.filter(chain => chain.owner == viewer.owner)
+    own = @chains.filter(chain => chain.owner == viewer.owner and chain.reason != forgotten)
     expected =
       own.map(chain => (chain.newest().text_at("session_id"), copy (chain.reason else "active")))
     expect shown.sorted() == expected.sorted()
   }
 }
 
-fn play(actions: [Action]) {
-  scenarios.run(main.main, settings: secrets + limits, () => {
-    var model = Model {}
+fn play(history: History, actions: [Action]) {
+  max_history = "MAX_HISTORY={history.limit}"
+  scenarios.run(main.main, settings: secrets + limits + [max_history[..]], () => {
+    var model = Model { max_history: history.limit }
     model.join(:ann)
     for action in actions {
       model.turn += 1
@@ -178,13 +210,13 @@ fn play(actions: [Action]) {
   })
 }
 
-test "the server agrees with a plain model" (actions: Actions) {
+test "the server agrees with a plain model" (history: History, actions: Actions) {
   set_time_limit(120s)
-  play(actions)
+  play(history, actions)
 }
 
 test "the server agrees with the model over a whole lifetime" {
-  play([
+  play(:roomy, [
     :pass(4),
     :keep_up(0),
     :pass(2),

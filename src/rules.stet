@@ -158,6 +158,16 @@ pub State is saved_state.Stored {
     // A change that signs a device out to make room leaves no place empty.
     proved require kept_room
 
+    within_history = sessions.all_changes(before.sessions, (_, earlier, later) => {
+      session = later else return true
+      earlier is not none or after.history_size(session.user) <= policy.max_history
+    })
+
+    kept_short = tx.keeps_rule("a sign-in leaves a history within its limit", within_history)
+
+    // With the cap on devices, this bounds what one person stores, however often they sign in.
+    proved require kept_short
+
     history_lasts = sessions.all_changes(before.sessions, (_, earlier, later) => {
       was = earlier else return true
       later is not none

@@ -40,3 +40,13 @@ test "the service starts exactly when its secrets have enough bytes, and never s
     }
   })
 }
+
+test "MAX_HISTORY is a whole number from 1 to 100,000" {
+  before_start(() => {
+    for bad in ["0", "100001", "many", "1.5", "-1"] {
+      expect complaint("MAX_HISTORY={bad}") is some(words) and words.contains("MAX_HISTORY")
+    }
+
+    expect complaint("MAX_HISTORY={each(1, 100_000)}") is none
+  })
+}

@@ -46,6 +46,12 @@ fn State.open_count(self, user: Str) -> Int {
   @sessions.count_by(it => it.open, user)
 }
 
+// Counts the user's saved endings, without visiting them. The store doesn't tell a proof what the
+// count of an index's range is.
+fn State.history_size(self, user: Str) -> Int {
+  @sessions.all_by(it => it.history).under(user).count()
+}
+
 spec fn State.unended(self, user: Str) -> SpecMap<Text, Session> {
   @sessions.contents().filter((_, it) => it.user == user and it.ending is none)
 }
