@@ -4,8 +4,6 @@
 - **Who checks a password?** The spec doesn't say, so the application does. It holds APP_TOKEN, and can start a session for any user that it names. It has no route to end one, as after a ban or a changed password. It could only sign in as that person, and end their sessions from their list.
 - **What happens at the cap on devices?** The new sign-in wins, and the device that was renewed longest ago is signed out. Refusing it would lock out someone whose old devices are lost.
 - **Does the grace period pause while the service is down?** It doesn't. A device whose reply was lost in a crash, and who can't retry until the grace period is over, is taken for a copy and has to sign in again. Pausing it would forgive a real copy for that much longer.
-- **How long is an ended session listed?** For 365 days. Then it's deleted, and its tokens are refused as unknown.
-- **Should one person's history have a limit?** It has none, so someone whom the application signs in without end can fill the memory, and then nobody can sign in. A limit would have to refuse their sign-ins, or forget their oldest endings early.
 - **Should restoring a backup sign everyone out?** It doesn't, unless TOKEN_KEY is changed with it. Sessions that have ended since the backup work again, and so do the tokens that were current then.
 
 ## Rules that must always hold
@@ -17,6 +15,8 @@
 6. Nobody else can see or end my sessions, or learn of them from a list, a cursor or a refusal.
 7. A made-up token does nothing, and nor does an access token that's been replaced or has expired.
 8. Every device that's signed in as me is on every page of my list.
+9. However often I sign in, each sign-in leaves at most `MAX_DEVICES` plus `MAX_HISTORY` of my sessions stored.
+10. A session of mine is listed for 365 days after it ends. It's forgotten early only by my own sign-in, only if it's over, and only if `MAX_HISTORY` of my endings that are listed ahead of it stay.
 
 ## Other rules
 - Only a renewal counts as activity. A retry doesn't, and nor does using an access token.
@@ -26,7 +26,10 @@
 - Each sign-in is a new session, even under a device name that's in use. User names are compared byte for byte.
 - Active sessions are listed by their last renewal, latest first. Endings at the same moment are ordered by id. A `from` that doesn't begin as a cursor does gets the first page.
 - Ending a session that's already over gets 204, and keeps its first reason.
-- A changed `LIFETIME` applies to new sessions, a changed `IDLE_LIMIT` from each session's next renewal, and a lowered `MAX_DEVICES` from the person's next sign-in. A changed `GRACE_PERIOD` applies at once.
+- Every session that's over counts toward `MAX_HISTORY`, including one that has only just run out, and one that the sign-in pushes out. Between sign-ins, a history may grow past the limit.
+- A sign-in is never refused for the length of a history, and one that isn't saved forgets nothing.
+- The tokens of a session that was forgotten or deleted get 401 `unknown_session`, and ending it gets 404. A cursor from before still leads to the older endings that remain.
+- A changed `LIFETIME` applies to new sessions, a changed `IDLE_LIMIT` from each session's next renewal, and a lowered `MAX_DEVICES` or `MAX_HISTORY` from the person's next sign-in. A changed `GRACE_PERIOD` applies at once.
 - Time is the machine's clock, so setting it back makes each period end that much later. The grace period and an access token's 15 minutes also count backward from the renewal, and no further, so after a step back of over a minute a prompt retry can be taken for a copy.
 - A deadline's ending is saved within seconds, and then stands even if the clock is set back. While the store is full it may stay unsaved, and the session is still deleted on time.
 - A `POST /sessions` that repeats an `idempotency-key` within a day gets 409, since replies with tokens aren't stored. There's no limit on how many keys the application uses. The other routes ignore that header.

@@ -12,6 +12,18 @@ test "a session is listed as ended from its deadline on, before that's saved" {
   expect late.ended is [only] and only.reason == :idle and only.ended_at == start + 1h
 }
 
+test "a session that runs out at the very moment of a sign-in counts toward the history" {
+  start = Moment.epoch()
+  limits = Policy { idle_limit: 2s, max_history: 1 }
+  var state = State()
+  _ = state.start("a", "ann", "a", start, limits)
+  _ = state.start("b", "ann", "b", start + 1s, limits)
+  _ = state.start("c", "ann", "c", start + 3s, limits)
+  seen = list(state, "ann", "c", "", start + 3s)
+  expect seen.active is [active] and active.id == "c"
+  expect seen.ended is [ended] and ended.id == "b" and ended.reason == :idle
+}
+
 // Follows the cursors to the end, and returns the ids on each page.
 fn pages(state: State, now: Moment) -> List<List<Text>> {
   var found = List<List<Text>>(), cursor = ""
@@ -51,7 +63,8 @@ data Batch { is_anns: Bool, minute: i8, size: BatchSize, revoked: BatchSize }
 type BatchSize = Int where 0 <= it <= 60
 type Batches = List<Batch> where it.size <= 6
 
-test "the pages show each of a person's endings once, latest first" (batches: Batches) {
+// Returns the sessions, and the ids that Ann's pages should show once they've all run out.
+fn play(batches: Batches) -> (State, List<Text>) {
   limits = Policy { idle_limit: 5h, max_devices: 1_000 }
   var state = State(), endings = List<(Moment, Text)>()
   for number, batch in batches {
@@ -68,6 +81,19 @@ test "the pages show each of a person's endings once, latest first" (batches: Ba
     }
   }
 
-  expect pages(state, Moment.epoch() + 8h).flat_map(page => page)
-    == endings.sorted().reversed().map(((_, id)) => copy id)
+  (state, endings.sorted().reversed().map(((_, id)) => copy id))
+}
+
+test "the pages show each of a person's endings once, latest first" (batches: Batches) {
+  (state, expected) = play(batches)
+  expect pages(state, Moment.epoch() + 8h).flat_map(page => page) == expected
+}
+
+test "a sign-in keeps the endings that come first on the pages" (batches: Batches, room: u8) {
+  (before, expected) = play(batches)
+  (now, max_history) = (Moment.epoch() + 8h, Int(room) + 1)
+  var state = copy before
+  _ = state.start("new", "ann", "phone", now, Policy { max_history })
+  expect pages(state, now).flat_map(page => page) == expected.first_items(max_history)
+  expect state.sessions.size() == before.sessions.size() + 1 - max(expected.size - max_history, 0)
 }

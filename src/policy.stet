@@ -6,7 +6,7 @@ const day = 24h
 // How long an access token works. It's short, since using a copy of one isn't noticed.
 pub const access_period = 15m
 
-// How long an ended session stays on its owner's list.
+// How long an ended session stays on its owner's list, unless `max_history` leaves no room.
 pub const history_period = day * 365
 
 // A person's active sessions are listed on one page, which this keeps to a sensible size.

@@ -1,5 +1,5 @@
 // The rules that every change to the stored sessions keeps, whichever route or job makes it. Each
-// is checked before the change is saved, and all but the last are also proved.
+// is checked before the change is saved, and all but the last two are also proved.
 part of state
 
 // A change's `tx.user_id` says whose token it was made with. A device's ends in its session's id.
@@ -171,13 +171,28 @@ pub State is saved_state.Stored {
     history_lasts = sessions.all_changes(before.sessions, (_, earlier, later) => {
       was = earlier else return true
       later is not none
-        or (was.ending_by(tx.now) is some(ending) and tx.now >= ending.at + 24h * 365)
+        or ended_a_year_ago(was, tx.now)
+        or (after.has_signed_in_since(before, was.user)
+          and (was.ending_by(tx.now) is not none
+            or after.open_count(was.user) >= policy.max_devices))
     })
 
     kept_history = tx.keeps_rule("a session is kept for a year after it ends", history_lasts)
 
-    // No session vanishes from its owner's list until it has been over for 365 days.
+    // No session vanishes from its owner's list until it has been over for 365 days, except at
+    // their own sign-in. Even then it has to be over, or be making way at the cap.
     proved require kept_history
+
+    // A proof doesn't know what this count is.
+    only_past_limit = sessions.all_changes(before.sessions, (id, earlier, later) => {
+      was = earlier else return true
+      if later is not none or ended_a_year_ago(was, tx.now) { return true }
+      ended_at = was.ending_by(tx.now)?.at else tx.now  // One that makes way ends now.
+      history = sessions.all_by(it => it.history).under(was.user)
+      history.after((was.user, place(ended_at, id))).count() >= policy.max_history
+    })
+
+    tx.guard_rule("an ending is forgotten early only behind a full history", only_past_limit)
 
     // A proof can't tie `tx.user_id` to the token that a handler was given.
     by_right = sessions.all_changes(before.sessions, (id, _, later) => {
@@ -186,6 +201,17 @@ pub State is saved_state.Stored {
 
     tx.guard_rule("a session is only changed by someone who may", by_right)
   }
+}
+
+fn ended_a_year_ago(session: Session, now: Moment) -> Bool {
+  session.ending_by(now) is some(ending) and now >= ending.at + 24h * 365
+}
+
+// Whether the change that began with `before` has started a session for the user.
+fn State.has_signed_in_since(self, before: State, user: Str) -> Bool {
+  not @sessions.all_changes(before.sessions, (_, earlier, later) => {
+    earlier is not none or later?.user != user
+  })
 }
 
 // Whether this account may save `session` under the id. An ending's reason says who brought it.

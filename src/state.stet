@@ -4,7 +4,7 @@ part lookups, rules
 import settings
 import server/saved_state { Tx }
 import server/store
-import ./policy { DeviceCap, Policy, history_period }
+import ./policy { DeviceCap, HistoryCap, Policy, history_period }
 import ./session { DeviceName, Position, Reason, Renewal, Session, User }
 
 pub type State {
@@ -99,6 +99,7 @@ pub fn handle_due(edit state: State, edit tx: Tx, id: Str) {
 }
 
 // Starts a session under a new id. At the cap, it takes the place of the one renewed longest ago.
+// Then the user's history is trimmed.
 pub fn State.start(
   edit self,
   id: Str,
@@ -130,11 +131,13 @@ pub fn State.start(
     }
   }
 
-  // Each of their other sessions gets the ending that it was due, if any, or else makes way.
+  // Each of their other sessions gets the ending that it was due, if any, or else makes way, and
+  // may then be forgotten.
   claim every other: Text {
     if (old @sessions).row(other) is some(was) and was.user == user {
       @sessions.row(other) == was.as_of(now)
         or @sessions.row(other) == was.ended(:device_limit, now)
+        or @sessions.row(other) is none
     }
   }
 
@@ -172,7 +175,17 @@ pub fn State.start(
   prove @active_sessions(user, now).without(id) == kept
   prove @active_sessions(user, now).without(id).size() == kept.size()
   prove @active_count(user, now) <= @active_sessions(user, now).without(id).size() + 1
+
+  @trim_history(user, policy.max_history)
   session
+}
+
+// Forgets the user's oldest endings, until no more than `cap` are left.
+fn State.trim_history(edit self, user: Str, cap: HistoryCap) {
+  excess = @history_size(user) - cap
+  for id in @sessions.all_by(it => it.history).under(user).limit(excess).keys() {
+    @sessions.remove(id)
+  }
 }
 
 // Saves the ending of each of the user's sessions that has reached a deadline.

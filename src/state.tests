@@ -207,3 +207,37 @@ test "only the right caller can start, renew or end a session" {
 fn refused_unless(may: Bool) -> Str {
   if may { "" } else { "a session is only changed by someone who may" }
 }
+
+// Ann has ten devices, and a full history whose endings are "0000" to "0999", all at 1h.
+fn full_account() -> State {
+  var state = State {}, ended = started("ann", 0s)
+  ended.end(:signed_out, at(1h))
+  for i in 0..1_000 { state.sessions.insert(i.zero_pad(4), ended) }
+  for i in 0..10 { state.sessions.insert("device {i}", started("ann", 1s * i)) }
+  state
+}
+
+// The rule that's broken if the user's sign-in forgets just these sessions.
+fn rule_broken_by_forgetting(before: State, user: User, now: Moment, ids: [Str]) -> Text {
+  var after = copy before
+  _ = after.start("new", user, "phone", now, Policy { max_history: 100_000 })
+  for id in ids { after.sessions.remove(id) }
+  rule_broken_by(before, after, now, "application")
+}
+
+test "a sign-in has to forget what's past the limit, and may forget nothing else" {
+  full = full_account()
+  too_many = "an ending is forgotten early only behind a full history"
+  too_soon = "a session is kept for a year after it ends"
+  expect rule_broken_by_forgetting(full, "ann", at(2h), ["0000"]) == ""
+  expect rule_broken_by_forgetting(full, "ann", at(2h), [])
+    == "a sign-in leaves a history within its limit"
+  expect rule_broken_by_forgetting(full, "ann", at(2h), ["0001"]) == too_many
+  expect rule_broken_by_forgetting(full, "ann", at(2h), ["0000", "0001"]) == too_many
+  expect rule_broken_by_forgetting(full, "ann", at(2h), ["device 0"]) == too_many
+  expect rule_broken_by_forgetting(full, "anna", at(2h), ["0000"]) == too_soon
+
+  // If the clock was set back, the device that makes way is last on the list.
+  expect rule_broken_by_forgetting(full, "ann", at(1m), ["device 0"]) == ""
+  expect rule_broken_by_forgetting(full, "ann", at(1m), ["device 0", "device 1"]) == too_soon
+}
