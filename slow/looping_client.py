@@ -15,7 +15,7 @@ from concurrent.futures import ThreadPoolExecutor
 
 APP_TOKEN = secrets.token_hex(32)
 ENV = {**os.environ, "APP_TOKEN": APP_TOKEN, "TOKEN_KEY": secrets.token_hex(32), "STET_MEMORY": "48M"}
-WORKERS = 100
+WORKERS = 50  # A server this small turns requests away if many more come at once.
 
 
 @contextlib.contextmanager
@@ -76,4 +76,15 @@ def nobody_is_locked_out():
         assert sign_in_and_count("bob") == (1, 0)
 
 
+def a_history_that_takes_most_of_the_memory_is_trimmed():
+    with tempfile.TemporaryDirectory() as data:
+        with server(DATA=data, MAX_HISTORY="100000"):
+            loop("ann", 50_000)
+
+        with server(DATA=data):
+            loop("ann", WORKERS)
+            assert sign_in_and_count("ann") == (10, 1000)
+
+
+a_history_that_takes_most_of_the_memory_is_trimmed()
 nobody_is_locked_out()
