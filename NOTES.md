@@ -28,6 +28,7 @@
 - Ending a session that's already over gets 204, and keeps its first reason.
 - Every session that's over counts toward `MAX_HISTORY`, including one that has only just run out, and one that the sign-in pushes out. Between sign-ins, a history may grow past the limit.
 - A sign-in is never refused for the length of a history, and one that isn't saved forgets nothing.
+- A sign-in with over 100 endings to forget is saved first, and answered once the rest have gone, oldest first. If that stalls for 5 s, as on a full disk, it gets its 201 anyway. The rest then go as soon as they can, even after a restart, down to the `MAX_HISTORY` of that time.
 - The tokens of a session that was forgotten or deleted get 401 `unknown_session`, and ending it gets 404. A cursor from before still leads to the older endings that remain.
 - A changed `LIFETIME` applies to new sessions, a changed `IDLE_LIMIT` from each session's next renewal, and a lowered `MAX_DEVICES` or `MAX_HISTORY` from the person's next sign-in. A changed `GRACE_PERIOD` applies at once.
 - Time is the machine's clock, so setting it back makes each period end that much later. The grace period and an access token's 15 minutes also count backward from the renewal, and no further, so after a step back of over a minute a prompt retry can be taken for a copy.

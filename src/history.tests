@@ -106,3 +106,44 @@ test "whatever fails, an ending is forgotten exactly when the sign-in is saved" 
     if c.end is :status(201) { expect was_saved }
   })
 }
+
+// Ann has more endings than one batch, and the limit has just been lowered to 1.
+fn with_long_history(scene: fn()) {
+  with_limits(devices: 1, history: 1_000, () => {
+    for i in 0..105 { _ = sign_in("ann", "{i}") }
+    start(["MAX_HISTORY=1"])
+    scene()
+  })
+}
+
+test "a long history is within the limit by the time that each sign-in is answered" {
+  set_time_limit(120s)
+  with_long_history(() => {
+    set_disk_fault(:slow(50ms))
+    _ = simulate(only: [], () => tasks.map_index(2, _ => {
+      page = using(sign_in("ann")).get("/sessions")
+      if page.status() == 200 {
+        expect page.int_at("ended.size") == 1
+      } else {
+        expect refusal(page) == "device_limit"
+      }
+    }))
+
+    expect stored_rows("sessions").size == 2
+  })
+}
+
+test "whatever fails, a long history is either left alone or trimmed all the way" {
+  set_time_limit(5m)
+  with_long_history(() => {
+    grant = simulate(() => sign_in("ann", "the new laptop"))
+    power_loss()
+    start([])
+    wait(1s)
+    rows = stored_rows("sessions")
+    was_saved = rows.any(row => row.value.contains("the new laptop"))
+    expect rows.size == if was_saved { 2 } else { 105 }
+    if grant.end is :status(201) { expect was_saved }
+    if grant.end is :status(507) { expect not was_saved }
+  })
+}

@@ -13,7 +13,7 @@ import ./harms
 import ./policy { Policy }
 import ./privacy
 import ./routes
-import ./state { database, handle_due }
+import ./state { database, handle_due, trim_more }
 import ./tokens { Signer }
 
 // No other route can hand out a token.
@@ -22,6 +22,7 @@ claim never uses Signer.sign except [routes.start, routes.renew]
 fn add_routes(edit router: http.Router<Bearer>) {
   routes.add_routes(edit router)
   router.background(() => jobs.when_due(database, s => s.sessions.times(it => it.due), handle_due))
+  router.background(() => jobs.when_due(database, s => s.trimming.times(it => it.due), trim_more))
   router.health("/healthz", () => true)
 }
 

@@ -2,6 +2,7 @@
 import codec
 import json { Json }
 import settings
+import tasks
 import server/http { Created, Reply, Request, Response }
 import server/saved_state { Database }
 import server/verbs { Verbs }
@@ -94,11 +95,25 @@ fn start(app: Application, request: Request, new: NewSession) -> Response {
 
   id = codec.hex(Random.bytes(16))
   first = sign(id, 0)
-  database.write(request, app.by, (state, tx) => {
+  response = database.write(request, app.by, (state, tx) => {
     session = state.start(id, new.user, new.device, tx.now, policy())
     tx.mark_response_secret()
     Created(grant(first, session)).respond()
   })
+
+  // A million endings take longer than a request's time limit.
+  tasks.uncanceled(forever, () => wait_until_trimmed(new.user))
+  response
+}
+
+// This gives up if the job stalls, as on a full disk or at a shutdown, since a sign-in that's saved
+// is owed its grant. It polls because under `database.watch`, the job ran a full store out of
+// memory.
+fn wait_until_trimmed(user: Str) {
+  loop {
+    due = database.state().trimming.get(user) else return
+    if (Clock.now() - due).abs() > 5s or tasks.sleep(10ms) is not :woke { return }
+  }
 }
 
 // This isn't a `database.write`, which would discard the ending along with the refusal, and would

@@ -8,7 +8,7 @@ pub const device_account_prefix = "session:"
 
 pub State is saved_state.Stored {
   fn rules(before: State, after: State, edit tx: Tx) {
-    State { sessions } = after
+    State { sessions, trimming } = after
     policy = settings.Given<Policy>.get()
 
     same_owner = sessions.all_changes(before.sessions, (_, earlier, later) => {
@@ -160,7 +160,9 @@ pub State is saved_state.Stored {
 
     within_history = sessions.all_changes(before.sessions, (_, earlier, later) => {
       session = later else return true
-      earlier is not none or after.history_size(session.user) <= policy.max_history
+      earlier is not none
+        or after.history_size(session.user) <= policy.max_history
+        or trimming.has(session.user)
     })
 
     kept_short = tx.keeps_rule("a sign-in leaves a history within its limit", within_history)
@@ -168,13 +170,23 @@ pub State is saved_state.Stored {
     // With the cap on devices, this bounds what one person stores, however often they sign in.
     proved require kept_short
 
+    sees_it_through = trimming.all_changes(before.trimming, (user, earlier, later) => {
+      (earlier is not none or after.has_signed_in_since(before, user))
+        and (later is not none or after.history_size(user) <= policy.max_history)
+    })
+
+    kept_trimming =
+      tx.keeps_rule("trimming begins with a sign-in, and ends at the limit", sees_it_through)
+
+    // So the job only finishes what the person's own sign-in began, and doesn't stop short.
+    proved require kept_trimming
+
     history_lasts = sessions.all_changes(before.sessions, (_, earlier, later) => {
       was = earlier else return true
-      later is not none
-        or ended_a_year_ago(was, tx.now)
-        or (after.has_signed_in_since(before, was.user)
-          and (was.ending_by(tx.now) is not none
-            or after.open_count(was.user) >= policy.max_devices))
+      if later is not none or ended_a_year_ago(was, tx.now) { return true }
+      if was.ending is not none and before.trimming.has(was.user) { return true }
+      after.has_signed_in_since(before, was.user)
+        and (was.ending_by(tx.now) is not none or after.open_count(was.user) >= policy.max_devices)
     })
 
     kept_history = tx.keeps_rule("a session is kept for a year after it ends", history_lasts)

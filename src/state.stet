@@ -10,6 +10,9 @@ import ./session { DeviceName, Position, Reason, Renewal, Session, User }
 pub type State {
   // by id
   pub readonly sessions: store.Table<Text, Session, store.InMemory, SessionIndexes> = store.Table(),
+
+  // The users whose sign-in still has endings to forget, and when the next batch is due.
+  pub readonly trimming: store.Table<Text, Moment, store.InMemory, TrimIndexes> = store.Table(),
 }
 
 pub State is store.Tables
@@ -34,6 +37,12 @@ SessionIndexes is store.Indexes<Text, Session> {
       @due.add(session.deadline())
     }
   }
+}
+
+pub data TrimIndexes { due: store.Due }
+
+TrimIndexes is store.Indexes<Text, Moment> {
+  fn add_keys(edit self, _user: Text, due: Moment) { @due.add(due) }
 }
 
 // An ended session's place in a history, as a text that sorts by time and then by id.
@@ -176,16 +185,36 @@ pub fn State.start(
   prove @active_sessions(user, now).without(id).size() == kept.size()
   prove @active_count(user, now) <= @active_sessions(user, now).without(id).size() + 1
 
-  @trim_history(user, policy.max_history)
+  // If the job is already at it, a burst of sign-ins each just make up for the row that they add.
+  batch = if @trimming.has(user) { 1 } else { trim_batch }
+  @trim_history(user, policy.max_history, batch, now)
   session
 }
 
-// Forgets the user's oldest endings, until no more than `cap` are left.
-fn State.trim_history(edit self, user: Str, cap: HistoryCap) {
-  excess = @history_size(user) - cap
-  for id in @sessions.all_by(it => it.history).under(user).limit(excess).keys() {
+// A change needs memory for each row that it removes, and a long history may have left little.
+const trim_batch = 100
+
+// Forgets the user's oldest endings, until no more than `cap` are left. Past one batch, it leaves
+// the rest to `trim_more`.
+fn State.trim_history(edit self, user: Str, cap: HistoryCap, batch: Int, now: Moment) {
+  count = min(@history_size(user) - cap, batch)
+  for id in @sessions.all_by(it => it.history).under(user).limit(count).keys() {
     @sessions.remove(id)
   }
+
+  if @history_size(user) > cap {
+    // With a time that has already come, the job would put the next batch in this same change.
+    @trimming.put(user, now + 1ms)
+  } else if @trimming.has(user) {
+    @trimming.remove(user)
+  }
+}
+
+// The step for a user who is in `trimming`.
+pub fn trim_more(edit state: State, edit tx: Tx, user: Str) {
+  if not state.trimming.has(user) { panic("a user who is due is there") }
+  state.trim_history(user, settings.Given<Policy>.get().max_history, trim_batch, tx.now)
+  tx.allow_when_full()
 }
 
 // Saves the ending of each of the user's sessions that has reached a deadline.

@@ -241,3 +241,28 @@ test "a sign-in has to forget what's past the limit, and may forget nothing else
   expect rule_broken_by_forgetting(full, "ann", at(1m), ["device 0"]) == ""
   expect rule_broken_by_forgetting(full, "ann", at(1m), ["device 0", "device 1"]) == too_soon
 }
+
+test "outside a sign-in, endings are only forgotten to finish what one began" {
+  var long = full_account()
+  for id in ["device 0", "device 1"] { expect long.end("ann", id, :signed_out, at(2h)) }
+  var begun = copy long
+  begun.trimming.put("ann", at(0s))
+  rule = "trimming begins with a sign-in, and ends at the limit"
+  expect rule_broken_by(long, begun, at(2h), "application") == rule
+
+  too_soon = "a session is kept for a year after it ends"
+  expect rule_broken_by_finishing(begun, ["0000", "0001"]) == ""
+  expect rule_broken_by_finishing(long, ["0000", "0001"]) == too_soon
+  expect rule_broken_by_finishing(begun, ["0000", "0001", "device 2"]) == too_soon
+  expect rule_broken_by_finishing(begun, ["0000"]) == rule
+  expect rule_broken_by_finishing(begun, ["0000", "0002"])
+    == "an ending is forgotten early only behind a full history"
+}
+
+// The rule that's broken if a job forgets these sessions, and takes Ann out of `trimming`.
+fn rule_broken_by_finishing(before: State, ids: [Str]) -> Text {
+  var after = copy before
+  for id in ids { after.sessions.remove(id) }
+  after.trimming.remove("ann")
+  rule_broken_by(before, after, at(2h), "")
+}

@@ -52,6 +52,17 @@ def listing(grant, cursor=""):
     return body
 
 
+def history(grant, active):
+    """Returns the endings on all of the pages, each of which has to show that many active sessions."""
+    ended, cursor = [], ""
+    while cursor is not None:
+        page = listing(grant, cursor)
+        assert len(page["active"]) == active
+        ended, cursor = ended + page["ended"], page["next"]
+
+    return ended
+
+
 def bad_settings_stop_it():
     for name, value in [("APP_TOKEN", ""), ("TOKEN_KEY", ""), ("TOKEN_KEY", "x"), ("TOKEN_KEY", "x" * 31),
                         ("IDLE_LIMIT", "0"), ("LIFETIME", "36501d"), ("GRACE_PERIOD", "soon"),
@@ -94,16 +105,22 @@ def the_largest_account_works():
         assert call("POST", "/sessions", APP_TOKEN, {"user": "x" * 70_000, "device": "x"})[0] == 413
         assert call("POST", "/renew", "x" * 30_000 + ".00")[0] == 401
 
-    with server(MAX_DEVICES="1"):
-        last = sign_in(name)
-        ended, cursor = [], ""
-        while cursor is not None:
-            page = listing(last, cursor)
-            assert len(page["active"]) == 1
-            ended, cursor = ended + page["ended"], page["next"]
-
+    with server(MAX_DEVICES="1", MAX_HISTORY="100000"):
+        ended = history(sign_in(name), active=1)
         assert len({entry["id"] for entry in ended}) == len(ended) == 1001
         assert {entry["reason"] for entry in ended} == {"device_limit"}
+
+
+def a_long_history_is_trimmed_by_the_next_sign_in():
+    with server(MAX_HISTORY="100000"), ThreadPoolExecutor(16) as pool:
+        list(pool.map(sign_in, ["cy"] * 5009))
+        last = sign_in("cy")
+
+    with server():
+        active, before = listing(last)["active"], history(last, active=10)
+        made_way, *rest = history(sign_in("cy"), active=10)
+        assert len(before) == 5000 and rest == before[:999]
+        assert made_way["id"] in [entry["id"] for entry in active]
 
 
 def tokens_from_another_key_or_history_are_refused():
@@ -125,4 +142,5 @@ bad_settings_stop_it()
 the_app_token_needs_16_bytes()
 racing_retries_agree()
 the_largest_account_works()
+a_long_history_is_trimmed_by_the_next_sign_in()
 tokens_from_another_key_or_history_are_refused()
