@@ -221,9 +221,11 @@ fn ended_a_year_ago(session: Session, now: Moment) -> Bool {
 
 // Whether the change that began with `before` has started a session for the user.
 fn State.has_signed_in_since(self, before: State, user: Str) -> Bool {
-  not @sessions.all_changes(before.sessions, (_, earlier, later) => {
-    earlier is not none or later?.user != user
-  })
+  claim every id: Text {
+    if before.sessions.row(id) is none and @unended(user).has(id) { result }
+  }
+
+  @sessions.all_with_key(it => it.open, user).keys().any(id => not before.sessions.has(id))
 }
 
 // Whether this account may save `session` under the id. An ending's reason says who brought it.

@@ -170,6 +170,21 @@ pub fn State.start(
     if (old @sessions).row(other) is some(was) and was.user != user { @sessions.row(other) == was }
   }
 
+  // None that's forgotten would be listed ahead of an ending that stays.
+  claim every gone: Text, other: Text {
+    if (old @sessions).row(gone) is some(was)
+        and @sessions.row(gone) is none
+        and @sessions.row(other) is some(kept)
+        and kept.user == user
+        and kept.ending is not none {
+      place_of((gone, was.ended(:device_limit, now))) <= place_of((other, kept))
+    }
+  }
+
+  // Their history is left within its limit, or else for the job to finish.
+  claim (@trimming.row(user) is none) == (@history_size(user) <= policy.max_history)
+  claim @trimming.differs_only_at(old @trimming, user)
+
   // One that has reached a deadline mustn't cost an active one its place.
   @settle_all(user, now)
   prove @unended(user).size() == (old self).active_count(user, now)
@@ -179,16 +194,32 @@ pub fn State.start(
 
   session = Session(user, device, now, policy)
   @sessions.insert(id, session)
-  prove @unended(user) == kept.with_entry(id, session)
-  prove @unended(user).size() == kept.size() + 1
-  prove @active_sessions(user, now).without(id) == kept
-  prove @active_sessions(user, now).without(id).size() == kept.size()
-  prove @active_count(user, now) <= @active_sessions(user, now).without(id).size() + 1
 
   // If the job is already at it, a burst of sign-ins each just make up for the row that they add.
   batch = if @trimming.has(user) { 1 } else { trim_batch }
   @trim_history(user, policy.max_history, batch, now)
+  proof one_more_device(self, user, now, kept, id, session)
   session
+}
+
+proof fn one_more_device(
+  state: State,
+  user: Str,
+  now: Moment,
+  kept: SpecMap<Text, Session>,
+  id: Str,
+  session: Session,
+) {
+  require state.unended(user) == kept.with_entry(id, session), not kept.has(id)
+  require every other: Text {
+    if kept.get(other) is some(it) { it.is_active(now) }
+  }
+
+  claim state.unended(user).size() == kept.size() + 1
+  claim state.active_sessions(user, now).without(id).size() == kept.size()
+  claim state.active_count(user, now) <= kept.size() + 1
+
+  prove state.active_sessions(user, now).without(id) == kept
 }
 
 // A change needs memory for each row that it removes, and a long history may have left little.
@@ -197,8 +228,42 @@ const trim_batch = 100
 // Forgets the user's oldest endings, until no more than `cap` are left. Past one batch, it leaves
 // the rest to `trim_more`.
 fn State.trim_history(edit self, user: Str, cap: HistoryCap, batch: Int, now: Moment) {
-  count = min(@history_size(user) - cap, batch)
-  for id in @sessions.all_by(it => it.history).under(user).limit(count).keys() {
+  // All that it does to the sessions is to forget some of this person's that have ended.
+  claim every id: Text {
+    @sessions.row(id) == (old @sessions).row(id)
+      or (@sessions.row(id) is none
+        and (old @sessions).row(id) is some(was)
+        and was.user == user
+        and was.ending is not none)
+  }
+
+  claim @unended(user) == (old self).unended(user)
+
+  // None of them is listed ahead of one that stays.
+  claim every gone: Text, other: Text {
+    if (old @sessions).row(gone) is some(was)
+        and @sessions.row(gone) is none
+        and @sessions.row(other) is some(kept)
+        and kept.user == user
+        and kept.ending is not none {
+      place_of((gone, was)) <= place_of((other, kept))
+    }
+  }
+
+  // It forgets nothing while there is room, and leaves work for the job exactly when there is some.
+  claim if (old self).history_size(user) <= cap {
+    every id: Text { @sessions.row(id) == (old @sessions).row(id) }
+  }
+
+  claim (@trimming.row(user) is none) == (@history_size(user) <= cap)
+  claim @trimming.differs_only_at(old @trimming, user)
+
+  ids = @oldest_endings(user, min(@history_size(user) - cap, batch))
+  for done, id in ids {
+    invariant every other: Text {
+      @sessions.row(other) == if ids[..done].has(other) { none } else { (old @sessions).row(other) }
+    }
+
     @sessions.remove(id)
   }
 
@@ -208,6 +273,28 @@ fn State.trim_history(edit self, user: Str, cap: HistoryCap, batch: Int, now: Mo
   } else if @trimming.has(user) {
     @trimming.remove(user)
   }
+}
+
+// Returns the ids of up to `count` of the user's sessions that have a saved ending.
+fn State.oldest_endings(self, user: Str, count: Int) -> List<Text> {
+  claim result.size <= max(count, 0)
+  claim every id in result {
+    @sessions.row(id) is some(session) and session.user == user and session.ending is not none
+  }
+
+  // None of them is listed ahead of one that's left out.
+  claim every id: Text, other: Text {
+    if result.has(id)
+        and not result.has(other)
+        and @sessions.row(id) is some(session)
+        and @sessions.row(other) is some(kept)
+        and kept.user == user
+        and kept.ending is not none {
+      place_of((id, session)) <= place_of((other, kept))
+    }
+  }
+
+  @sessions.all_by(it => it.history).under(user).limit(count).keys()
 }
 
 // The step for a user who is in `trimming`.
