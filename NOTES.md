@@ -1,10 +1,7 @@
 # Notes
 
 ## Open questions
-- **Who checks a password?** The spec doesn't say, so the application does. It holds APP_TOKEN, and can start a session for any user that it names. It has no route to end one, as after a ban or a changed password. It could only sign in as that person, and end their sessions from their list.
-- **What happens at the cap on devices?** The new sign-in wins, and the device that was renewed longest ago is signed out. Refusing it would lock out someone whose old devices are lost.
-- **Does the grace period pause while the service is down?** It doesn't. A device whose reply was lost in a crash, and who can't retry until the grace period is over, is taken for a copy and has to sign in again. Pausing it would forgive a real copy for that much longer.
-- **Should restoring a backup sign everyone out?** It doesn't, unless TOKEN_KEY is changed with it. Sessions that have ended since the backup work again, and so do the tokens that were current then.
+- **Should sign-ins' idempotency keys be kept for less than a day, or ignored?** Each takes memory for that long, even once its session is forgotten. If the application sends one with every sign-in, a looping client can still use up the room for them: with `STET_MEMORY=48M`, sign-ins with a key get 507 after about 185,000, while those without one still work. Either change would let some repeats start a second session.
 
 ## Rules that must always hold
 1. Each of my renewal tokens is replaced once. If I retry the latest one within the grace period, I get exactly the same replacement, and nothing changes.
@@ -19,6 +16,8 @@
 10. A session of mine is listed for 365 days after it ends. It's forgotten early only by my own sign-in, only if it's over, and only if `MAX_HISTORY` of my endings that are listed ahead of it stay.
 
 ## Other rules
+- The application checks passwords, and can start a session for any user that it names. It has no route to end one.
+- The grace period runs on while the service is down, so a retry after a longer outage is taken for a copy.
 - Only a renewal counts as activity. A retry doesn't, and nor does using an access token.
 - A limit is reached at its very moment: a retry exactly 30 s after the renewal is late. If both deadlines fall together, the reason is `lifetime_over`.
 - A copy that's presented within the grace period can't be told from a retry, and gets the same replacement.

@@ -16,11 +16,16 @@ An HTTP service that keeps people signed in on their devices for weeks. Your app
 | `IDLE_LIMIT` | `14d` | How long a session lasts without a renewal, from `1s` to `36500d` |
 | `LIFETIME` | `90d` | How long it lasts at most, in the same range |
 | `MAX_DEVICES` | `10` | Active sessions for each person, from 1 to 1000 |
+| `MAX_HISTORY` | `1000` | Ended sessions that a person's sign-in leaves them, from 1 to 100000. It keeps those that come first in their list, and forgets the rest |
 | `HOST`, `PORT`, `DATA` | `127.0.0.1`, `8080`, `data` | Where it listens, and the folder for its data |
 
 It speaks plain HTTP, so put it behind a proxy that ends TLS, and set `HOSTS` to its public names. `GET /healthz` says whether it's ready.
 
-Sessions are kept in memory, at up to about 1 KB each, until a year after they end. Sign-ins get 507 once three quarters of it is used (`STET_MEMORY` sets the limit), so have your application limit how often a person can sign in.
+Sessions are kept in memory, at up to about 1 KB each, until 365 days after they end, or until `MAX_HISTORY` leaves no room for them. Sign-ins may get 507 once three quarters of it is used (`STET_MEMORY` sets the limit), so allow for `MAX_DEVICES` plus `MAX_HISTORY` sessions a person. A sign-in's `idempotency-key` also takes memory for a day, so if your application sends those, have it limit how often a person can sign in.
+
+A history that's far over the limit, as after you lower it, makes that person's next sign-in wait for about a second for every 20,000 endings that go.
+
+**Change `TOKEN_KEY` whenever you restore a backup,** which signs everyone out. A restore signs nobody out by itself. Sessions that have ended since the backup would work again, even one that was ended because it was stolen, and so would tokens that have been spent since.
 
 ## Using it
 
@@ -68,6 +73,7 @@ The proofs assume that the library's store, router and signatures work. They cov
 **Signing in** (src/state.stet)
 - The new session is saved, is active, and has the named user and device.
 - The person is left within the cap. None of their devices is signed out while there is room, and at the cap only as many as it takes, starting with the one renewed longest ago. A session that has run out takes up no place. Nobody else is signed out.
+- It forgets only that person's sessions, and only ones that are over or have just made way. None that it forgets has a later place in their history than one that stays. How many it may forget is checked at run time.
 
 **Access tokens, lists and endings** (src/callers.stet, src/replies.stet, src/listing.stet)
 - An access token works exactly when it's the newest one of an active session, and is within 15 minutes of being handed out. If its session is over, the refusal has the true reason.
@@ -84,7 +90,8 @@ The proofs assume that the library's store, router and signatures work. They cov
 - The idle deadline moves only when one token is spent, and then to the idle limit from that moment.
 - A session that has reached a deadline can't be renewed or given another ending, even before its own is saved. One that's cut short is dated at that moment, and is never said to have run out.
 - A change that ends a chain for reuse touches no other session.
-- An ended session never changes, and isn't deleted for 365 days.
+- An ended session never changes. No session is deleted until 365 days after it ends, except by its owner's sign-in or while one is being finished. Even then it's over, or is making way at the cap.
+- A sign-in leaves at most `MAX_HISTORY` saved endings, or else marks the history for a job to finish. Only that person's sign-in sets the mark, and it stays until they're within the limit. This goes by the store's count of their endings, and it's only tested that the count is right.
 
 These are about changes, so they say nothing of rows that were saved before a rule was added.
 
@@ -95,14 +102,16 @@ These are about changes, so they say nothing of rows that were saved before a ru
 
 ## What's checked at run time
 - Each change is checked for who made it. Only the application can start a session or end one as `device_limit`. Only a session's own tokens can renew it, or end it as `signed_out`, `token_reused` or `out_of_step`. Only another active session of the same person can end it as `revoked`. This isn't proved for a route that's added later. The check knows which session a token is for, but not its kind or whether it's stale, which is left to each route.
+- Each session that's forgotten early is checked to have `MAX_HISTORY` of its owner's endings left ahead of it.
 - The proved rules on every route and job are also checked on each change. A change that breaks any rule saves nothing, and gets 500.
 - Each list checks that the store gave no ended session twice, which the proof of privacy relies on.
 
 ## What's only tested
 - HTTP and JSON: which handler and kind of token each route has, reading the bearer token, and turning a decision into a status and a body. So it's tested that a retry's reply is the same byte for byte, and that an outsider is sent the same bytes whether or not someone else has signed in.
 - That a forged signature fails its check, and that no token is saved or logged.
-- Reading the settings, and their defaults.
+- Reading the settings, their defaults, and refusing a short secret.
 - That each handler gives its decision the store's own state, and not a copy, and that a request which changes nothing writes nothing.
 - The order of a list, and that following the cursors shows each ended session once.
 - That the background job runs when a session is due. What it then does is proved.
-- Calls at the same time, crashes, power failures and a full disk, in simulation. Generated histories are compared with a plain model, and test/real_server.py runs the built program on its largest account. slow/busy_day.py, which is run by hand, signs in over 100,000 people.
+- That the job gets to the end of a long history, even after a crash, and that the sign-in waits for it.
+- Calls at the same time, crashes, power failures and a full disk, in simulation. Generated histories are compared with a plain model, and test/real_server.py runs the built program on its largest account. The scripts in slow/ are run by hand. They sign in over 100,000 people, and one person 100,000 times in 48 MB.
