@@ -221,9 +221,7 @@ fn ended_a_year_ago(session: Session, now: Moment) -> Bool {
 
 // Whether the change that began with `before` has started a session for the user.
 fn State.has_signed_in_since(self, before: State, user: Str) -> Bool {
-  claim every id: Text {
-    if before.sessions.row(id) is none and @unended(user).has(id) { result }
-  }
+  claim result == any id: Text { before.sessions.row(id) is none and @unended(user).has(id) }
 
   @sessions.all_with_key(it => it.open, user).keys().any(id => not before.sessions.has(id))
 }
