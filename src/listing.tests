@@ -1,5 +1,8 @@
+import settings
+import server/saved_state
 import ./policy { Policy }
 import ./session { User }
+import ./state { trim_more }
 
 test "a session is listed as ended from its deadline on, before that's saved" {
   start = Moment.epoch()
@@ -89,11 +92,25 @@ test "the pages show each of a person's endings once, latest first" (batches: Ba
   expect pages(state, Moment.epoch() + 8h).flat_map(page => page) == expected
 }
 
-test "a sign-in keeps the endings that come first on the pages" (batches: Batches, room: u8) {
+fn check_trimming(batches: Batches, room: u8) {
   (before, expected) = play(batches)
   (now, max_history) = (Moment.epoch() + 8h, Int(room) + 1)
   var state = copy before
   _ = state.start("new", "ann", "phone", now, Policy { max_history })
+  with settings.Given<Policy> = settings.give(Policy { max_history }) {
+    var tx = saved_state.fake_tx("", now)
+    while state.trimming.has("ann") { trim_more(edit state, edit tx, "ann") }
+  }
+
   expect pages(state, now).flat_map(page => page) == expected.first_items(max_history)
   expect state.sessions.size() == before.sessions.size() + 1 - max(expected.size - max_history, 0)
+}
+
+test "a sign-in keeps the endings that come first on the pages" (batches: Batches, room: u8) {
+  check_trimming(batches, room)
+}
+
+test "it keeps the same ones if the job has to finish the work" {
+  tied = Batch { is_anns: true, minute: 0, size: 44, revoked: 0 }
+  check_trimming([tied, Batch { ..tied, size: each(57, 58) }], room: 0)
 }
