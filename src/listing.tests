@@ -27,6 +27,13 @@ test "a session that runs out at the very moment of a sign-in counts toward the 
   expect seen.ended is [ended] and ended.id == "b" and ended.reason == :idle
 }
 
+test "of two devices that make way at the same moment, the one that's listed first stays" {
+  (now, limits) = (Moment.epoch(), Policy { max_devices: 1, max_history: 1 })
+  var state = State()
+  for id in ["b", "a", "c"] { _ = state.start(id, "ann", "phone", now, limits) }
+  expect list(state, "ann", "c", "", now).ended is [only] and only.id == "b"
+}
+
 // Follows the cursors to the end, and returns the ids on each page.
 fn pages(state: State, now: Moment) -> List<List<Text>> {
   var found = List<List<Text>>(), cursor = ""
