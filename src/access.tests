@@ -19,7 +19,7 @@ fn set_up_person(name: Str) -> Customer {
   Customer {
     people: [laptop, phone],
     staff: [bearing(app_token)],
-    staff_only: ["POST /sessions"],
+    staff_only: ["POST /sessions", "/account/*"],
     leavers: [(finder, laptop.new_request("DELETE", "/sessions/{lost.text_at("session_id")}", ""))],
   }
 }

@@ -33,3 +33,7 @@ pub fn using(grant: Reply) -> TestClient { bearing(grant.text_at("access_token")
 pub fn end(by: Reply, target: Reply) -> Reply {
   using(by).delete("/sessions/{target.text_at("session_id")}")
 }
+
+pub fn account_of(user: Str, cursor: Str = "") -> Reply {
+  bearing(app_token).get("/account?user={user.percent_encode()}&from={cursor}")
+}

@@ -1,4 +1,4 @@
-// A person's sessions, as they're shown to that person.
+// A person's sessions, as they're shown to that person or to the application.
 import json { Json }
 import ./session { Reason, Session }
 import ./state { State, place }
@@ -22,7 +22,7 @@ pub Listing is Json { writes_null = true }
 
 const page_size = 50
 
-spec fn Entry.describes(self, state: State, user: Str, current_id: Str, now: Moment) -> Bool {
+spec fn Entry.describes(self, state: State, user: Str, current_id: Str?, now: Moment) -> Bool {
   state.sessions.row(@id) is some(session)
     and session.user == user
     and @device == session.device
@@ -40,7 +40,8 @@ pub fn page_end(cursor: Str) -> Text {
   if Moment.from_sort_key(cursor.first_bytes(16)) is none { after_every_place } else { cursor }
 }
 
-pub fn list(state: State, user: Str, current_id: Str, cursor: Str, now: Moment) -> Listing {
+// `current_id` is the session that asked, or none for the application.
+pub fn list(state: State, user: Str, current_id: Str?, cursor: Str, now: Moment) -> Listing {
   // Each entry is a true account of one of this person's sessions, and is in the right section.
   claim every it in result.active {
     it.describes(state, user, current_id, now) and it.reason is none
@@ -98,7 +99,7 @@ fn arrange(entries: [Entry], end: Str) -> Listing {
 
 fn Entry.place(self) -> Text? { place(try @ended_at, @id) }
 
-fn entry(id: Str, session: Session, current_id: Str, now: Moment) -> Entry {
+fn entry(id: Str, session: Session, current_id: Str?, now: Moment) -> Entry {
   ending = session.ending_by(now)
   Entry {
     id,

@@ -8,6 +8,7 @@ import server/config
 import server/http
 import server/jobs
 import server/saved_state
+import ./account
 import ./callers { Bearer }
 import ./harms
 import ./policy { Policy }
@@ -21,6 +22,7 @@ claim never uses Signer.sign except [routes.start, routes.renew]
 
 fn add_routes(edit router: http.Router<Bearer>) {
   routes.add_routes(edit router)
+  account.add_routes(edit router)
   router.background(() => jobs.when_due(database, s => s.sessions.times(it => it.due), handle_due))
   router.background(() => jobs.when_due(database, s => s.trimming.times(it => it.due), trim_more))
   router.health("/healthz", () => true)

@@ -1,4 +1,4 @@
-// The HTTP API. README.md describes it for callers.
+// The HTTP API, apart from the routes in account.stet. README.md describes it for callers.
 import codec
 import json { Json }
 import settings
