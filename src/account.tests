@@ -1,6 +1,9 @@
 // Taking an account back, on the real server with a simulated network, disk and clock.
+import json
 import server/scenarios { Reply, anonymous }
-import ./clients { account_of, app_token, bearing, refusal, secrets, sign_in, using }
+import ./clients {
+  account_of, app_token, bearing, end_by_support, refusal, renew, secrets, sign_in, using,
+}
 import ./main
 
 with scenarios
@@ -9,6 +12,15 @@ fn with_server(scene: fn()) { scenarios.run(main.main, settings: secrets, scene)
 
 // Returns how many active and ended sessions a page has.
 fn sizes(page: Reply) -> (Int, Int) { (page.int_at("active.size"), page.int_at("ended.size")) }
+
+fn id_of(grant: Reply) -> Text { grant.text_at("session_id") }
+
+// Returns the reason for which both of a grant's tokens have to be refused.
+fn why_ended(grant: Reply) -> Text {
+  reason = refusal(using(grant).get("/session"))
+  expect refusal(renew(grant)) == reason
+  reason
+}
 
 test "the application sees a person's own pages, with no current session" {
   with_server(() => {
@@ -33,7 +45,7 @@ test "an account is found by its exact name, and an unknown one is empty" {
     for name in names {
       unknown = account_of(name)
       expect sizes(unknown) == (0, 0) and unknown.json_at("next") == "null"
-      id = sign_in(name).text_at("session_id")
+      id = id_of(sign_in(name))
       expect account_of(name).text_at("active.0.id") == id
     }
   })
@@ -43,7 +55,11 @@ test "only the application's token works on an account" {
   with_server(() => {
     ann = sign_in("ann")
     before = account_of("ann")
-    for (method, path, body) in [("GET", "/account?user=ann", "")] {
+    own_session = json.object().put("user", "ann").put("session_id", id_of(ann)).finish()
+    for (method, path, body) in [
+      ("GET", "/account?user=ann", ""),
+      ("POST", "/account/end", own_session[..]),
+    ] {
       expect anonymous().call(method, path, body).status() == 401
       for token in ["access_token", "renewal_token"] {
         expect refusal(bearing(ann.text_at(token)).call(method, path, body))
@@ -57,10 +73,30 @@ test "only the application's token works on an account" {
 
 test "each account route needs a user of 1 to 256 bytes" {
   with_server(() => {
-    for user in ["", "x".repeat(257), "é".repeat(129)] { expect account_of(user).status() == 400 }
+    for user in ["", "x".repeat(257), "é".repeat(129)] {
+      for reply in [account_of(user), end_by_support(user, "a")] { expect reply.status() == 400 }
+    }
 
     for query in ["", "?user=%FF", "?user=ann&user=bob"] {
       expect bearing(app_token).get("/account{query}").status() == 400
     }
+  })
+}
+
+test "support ends a session only under its owner's name" {
+  with_server(() => {
+    (a, x, y) = (sign_in("ann"), sign_in("bob"), sign_in("bob"))
+    for id in [id_of(x), "", "x".repeat(60_000)] {
+      expect end_by_support("ann", id).status() == 404
+    }
+
+    expect bearing(app_token).post("/account/end", `{"user":"bob"}`).status() == 400
+    expect using(x).get("/session").status() == 200
+
+    expect end_by_support("bob", id_of(x)).status() == 204
+    first = account_of("bob")
+    expect end_by_support("bob", id_of(x)).status() == 204
+    expect why_ended(x) == "ended_by_support" and account_of("bob").body == first.body
+    expect renew(a).status() == 200 and renew(y).status() == 200
   })
 }

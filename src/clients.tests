@@ -37,3 +37,8 @@ pub fn end(by: Reply, target: Reply) -> Reply {
 pub fn account_of(user: Str, cursor: Str = "") -> Reply {
   bearing(app_token).get("/account?user={user.percent_encode()}&from={cursor}")
 }
+
+pub fn end_by_support(user: Str, id: Str) -> Reply {
+  bearing(app_token)
+    .post("/account/end", json.object().put("user", user).put("session_id", id).finish())
+}

@@ -235,7 +235,8 @@ fn State.lets(self, account: Str, id: Str, session: Session, now: Moment) -> Boo
   ending = session.ending else return true
   match ending.reason {
     :idle | :lifetime_over => true
-    :device_limit => account == application_account
+    :device_limit | :password_changed | :ended_by_support | :account_locked =>
+      account == application_account
     :signed_out | :token_reused | :out_of_step => own_id == id
     :revoked => own_id is some(other)
       and other != id

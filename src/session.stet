@@ -19,7 +19,10 @@ pub type Reason is Json =
   | idle
   | lifetime_over
   | device_limit  // A new device needed its place.
-  | out_of_step   // A token was ahead of its chain, as after the data is restored from a backup.
+  | out_of_step  // A token was ahead of its chain, as after the data is restored from a backup.
+  | password_changed  // Only the application gives these three.
+  | ended_by_support
+  | account_locked
 
 pub data Ending { reason: Reason, at: Moment }
 

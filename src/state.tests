@@ -148,9 +148,9 @@ test "the tenth device is let in, and only the eleventh needs another to make wa
 }
 
 table account_that_ends(reason: Reason) -> Str {
-  :device_limit => "application"
-  :revoked      => "session:other 0"
-  else          => "session:a"
+  :device_limit or :password_changed or :ended_by_support or :account_locked => "application"
+  :revoked => "session:other 0"
+  else     => "session:a"
 }
 
 test "a session that's cut short has the true time, and doesn't pass for one that ran out" {
