@@ -1,8 +1,9 @@
 // Taking an account back, on the real server with a simulated network, disk and clock.
 import json
-import server/scenarios { Reply, anonymous }
+import server/scenarios { Reply, anonymous, power_loss, start }
 import ./clients {
-  account_of, app_token, bearing, end_by_support, refusal, renew, secrets, sign_in, using,
+  account_of, app_token, bearing, sign_out_everywhere, end_by_support, refusal, renew, secrets,
+  sign_in, using,
 }
 import ./main
 
@@ -12,6 +13,11 @@ fn with_server(scene: fn()) { scenarios.run(main.main, settings: secrets, scene)
 
 // Returns how many active and ended sessions a page has.
 fn sizes(page: Reply) -> (Int, Int) { (page.int_at("active.size"), page.int_at("ended.size")) }
+
+// Returns this field of each ending on a page.
+fn endings(page: Reply, field: Str) -> List<Text> {
+  List.filled_by(page.int_at("ended.size"), i => page.text_at("ended.{i}.{field}"))
+}
 
 fn id_of(grant: Reply) -> Text { grant.text_at("session_id") }
 
@@ -59,6 +65,7 @@ test "only the application's token works on an account" {
     for (method, path, body) in [
       ("GET", "/account?user=ann", ""),
       ("POST", "/account/end", own_session[..]),
+      ("POST", "/account/end-all", `{"user":"ann","reason":"password_changed"}`),
     ] {
       expect anonymous().call(method, path, body).status() == 401
       for token in ["access_token", "renewal_token"] {
@@ -74,7 +81,9 @@ test "only the application's token works on an account" {
 test "each account route needs a user of 1 to 256 bytes" {
   with_server(() => {
     for user in ["", "x".repeat(257), "é".repeat(129)] {
-      for reply in [account_of(user), end_by_support(user, "a")] { expect reply.status() == 400 }
+      for reply in [account_of(user), end_by_support(user, "a"), sign_out_everywhere(user)] {
+        expect reply.status() == 400
+      }
     }
 
     for query in ["", "?user=%FF", "?user=ann&user=bob"] {
@@ -98,5 +107,71 @@ test "support ends a session only under its owner's name" {
     expect end_by_support("bob", id_of(x)).status() == 204
     expect why_ended(x) == "ended_by_support" and account_of("bob").body == first.body
     expect renew(a).status() == 200 and renew(y).status() == 200
+  })
+}
+
+test "a new password signs out every device but the one that's kept" {
+  with_server(() => {
+    (a, b, c, x) = (sign_in("ann", "a"), sign_in("ann", "b"), sign_in("ann", "c"), sign_in("bob"))
+    renewed = renew(b)
+    kept = using(renewed).get("/sessions").json_at("active.0")
+    reply = sign_out_everywhere("ann", keep: b)
+    expect reply.status() == 200 and reply.body == `{"ended":2}`
+    expect why_ended(a) == "password_changed" and why_ended(c) == "password_changed"
+
+    page = using(renewed).get("/sessions")
+    expect endings(page, "reason") == ["password_changed", "password_changed"]
+    expect endings(page, "ended_at") is [first, second] and first == second
+    expect page.json_at("active.0") == kept and renew(b).body == renewed.body
+    expect sign_out_everywhere("ann", keep: b).int_at("ended") == 0
+    expect renew(x).status() == 200 and renew(sign_in("ann", "d")).status() == 200
+  })
+}
+
+test "keeping someone else's session keeps nothing, and even a prompt retry is refused" {
+  with_server(() => {
+    (a, x) = (sign_in("ann"), sign_in("bob"))
+    expect renew(a).status() == 200
+    expect sign_out_everywhere("ann", "ended_by_support", keep: x).int_at("ended") == 1
+    expect refusal(renew(a)) == "ended_by_support" and renew(x).status() == 200
+  })
+}
+
+test "keeping a session that's over, or that never was, keeps nothing" {
+  with_server(() => {
+    over = sign_in("ann")
+    expect end_by_support("ann", id_of(over)).status() == 204
+    for keep in [json.quote(id_of(over)), json.quote(""), json.quote("x".repeat(60_000)), "null"] {
+      thief = sign_in("ann")
+      body = `{"user":"ann","reason":"password_changed","keep":` + keep + "}"
+      expect bearing(app_token).post("/account/end-all", body).int_at("ended") == 1
+      expect why_ended(thief) == "password_changed" and why_ended(over) == "ended_by_support"
+    }
+  })
+}
+
+test "signing out everywhere needs one of its two reasons" {
+  with_server(() => {
+    ann = sign_in("ann")
+    expect bearing(app_token).post("/account/end-all", `{"user":"ann"}`).status() == 400
+    for reason in ["", "idle", "account_locked", "revoked", "device_limit"] {
+      expect sign_out_everywhere("ann", reason).status() == 400
+    }
+
+    expect renew(ann).status() == 200
+  })
+}
+
+test "whatever fails, a person is signed out everywhere or nowhere" {
+  set_time_limit(120s)
+  with_server(() => {
+    (kept, _, _) = (sign_in("ann"), sign_in("ann"), sign_in("ann"))
+    reply = simulate(() => sign_out_everywhere("ann", keep: kept))
+    power_loss()
+    start([])
+    was_saved = sizes(account_of("ann")) == (1, 2)
+    expect was_saved or sizes(account_of("ann")) == (3, 0)
+    if reply.end is :status(200) { expect was_saved }
+    expect renew(kept).status() == 200
   })
 }

@@ -42,3 +42,13 @@ pub fn end_by_support(user: Str, id: Str) -> Reply {
   bearing(app_token)
     .post("/account/end", json.object().put("user", user).put("session_id", id).finish())
 }
+
+pub fn sign_out_everywhere(
+  user: Str,
+  reason: Str = "password_changed",
+  keep: Reply? = none,
+) -> Reply {
+  var body = json.object().put("user", user).put("reason", reason)
+  if keep is some(grant) { body = body.put("keep", grant.text_at("session_id")) }
+  bearing(app_token).post("/account/end-all", body.finish())
+}

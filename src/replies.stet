@@ -8,6 +8,7 @@ import ./session { Reason }
 import ./state { State }
 
 pub data Identity is Json { session_id: Text, user: Text }
+pub data Ended is Json { ended: Int }
 
 pub fn identify(state: State, device: Device, now: Moment) -> Identity {
   // A device that's let in is named as its own session, and as that session's owner.

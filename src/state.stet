@@ -1,5 +1,5 @@
 // The stored sessions, and the changes that are made to them.
-part lookups, rules
+part lookups, rules, takeback
 
 import settings
 import server/saved_state { Tx }

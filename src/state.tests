@@ -28,6 +28,14 @@ test "a session that ran out a year ago is deleted, even if its ending could nev
   expect not state.sessions.has("a")
 }
 
+test "signing out everywhere saves the ending of a session that has run out, and doesn't count it" {
+  var state = State {}
+  _ = state.start("a", "ann", "a", at(0s), Policy { idle_limit: 2s })
+  _ = state.start("b", "ann", "b", at(1ms), Policy { idle_limit: 2s })
+  expect state.end_all("ann", each(none, some("a")), :password_changed, at(2s)) == 1
+  expect state.reason("a") == :idle and state.reason("b") == :password_changed
+}
+
 // The tests below break each of `State.rules` on purpose, so that it's noticed if one is weakened.
 
 fn rule_broken_by(before: State, after: State, now: Moment, by: Str = "session:a") -> Text {

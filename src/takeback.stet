@@ -1,0 +1,51 @@
+// The changes that take a whole account back from a thief.
+part of state
+
+// Whether the sessions are those of `was`, with each of the user's ended except an active `keep`.
+pub spec fn State.has_ended_all(
+  self,
+  was: State,
+  user: Str,
+  keep: Str?,
+  reason: Reason,
+  now: Moment,
+) -> Bool {
+  every id: Text {
+    if was.sessions.row(id) is some(session)
+        and session.user == user
+        and not (keep == id and session.is_active(now)) {
+      @sessions.row(id) == session.ended(reason, now)
+    } else {
+      @sessions.row(id) == was.sessions.row(id)
+    }
+  }
+}
+
+// The user's active sessions, apart from `keep`.
+pub spec fn State.active_except(
+  self,
+  user: Str,
+  keep: Str?,
+  now: Moment,
+) -> SpecMap<Text, Session> {
+  @active_sessions(user, now).filter((id, _) => keep != id)
+}
+
+// Returns how many it ended. One that had run out isn't counted, but has its own ending saved, so
+// that it can't come back if the clock is set back.
+pub fn State.end_all(edit self, user: Str, keep: Str?, reason: Reason, now: Moment) -> Int {
+  claim @has_ended_all(old self, user, keep, reason, now)
+  claim result == (old self).active_except(user, keep, now).size()
+
+  var count = 0
+  for (id, session) in @open_sessions(user) {
+    if session.ending_by(now) is none {
+      if keep == id { continue }
+      count += 1
+    }
+
+    _ = @end(user, id, reason, now)
+  }
+
+  count
+}
