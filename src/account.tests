@@ -1,9 +1,10 @@
 // Taking an account back, on the real server with a simulated network, disk and clock.
 import json
+import tasks
 import server/scenarios { Reply, anonymous, power_loss, start }
 import ./clients {
-  account_of, app_token, bearing, sign_out_everywhere, end_by_support, refusal, renew, secrets,
-  sign_in, using,
+  account_of, app_token, bearing, sign_out_everywhere, end_by_support, end_others, refusal, renew,
+  secrets, sign_in, using,
 }
 import ./main
 
@@ -173,5 +174,26 @@ test "whatever fails, a person is signed out everywhere or nowhere" {
     expect was_saved or sizes(account_of("ann")) == (3, 0)
     if reply.end is :status(200) { expect was_saved }
     expect renew(kept).status() == 200
+  })
+}
+
+test "a person ends their other sessions, but not with a stale token" {
+  with_server(() => {
+    (a, b, c, x) = (sign_in("ann", "a"), sign_in("ann", "b"), sign_in("ann", "c"), sign_in("bob"))
+    renewed = renew(a)
+    expect refusal(end_others(a)) == "access_expired" and sizes(account_of("ann")) == (3, 0)
+    expect end_others(renewed).body == `{"ended":2}`
+    expect why_ended(b) == "revoked" and why_ended(c) == "revoked"
+    expect renew(a).body == renewed.body and renew(x).status() == 200
+  })
+}
+
+test "when two devices each end all the others at the same time, just one is left" {
+  with_server(() => {
+    devices = [renew(sign_in("ann", "a")), sign_in("ann", "d")]
+    replies = simulate(only: [], () => tasks.map_index(2, i => end_others(devices[i])))
+    winner = if replies[0].status() == 200 { 0 } else { 1 }
+    expect replies[winner].int_at("ended") == 1 and renew(devices[winner]).status() == 200
+    expect refusal(replies[1 - winner]) == "revoked" and why_ended(devices[1 - winner]) == "revoked"
   })
 }

@@ -34,6 +34,8 @@ pub fn end(by: Reply, target: Reply) -> Reply {
   using(by).delete("/sessions/{target.text_at("session_id")}")
 }
 
+pub fn end_others(by: Reply) -> Reply { using(by).post("/sessions/end-others", "") }
+
 pub fn account_of(user: Str, cursor: Str = "") -> Reply {
   bearing(app_token).get("/account?user={user.percent_encode()}&from={cursor}")
 }

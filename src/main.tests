@@ -125,6 +125,8 @@ test "a token only does its own job" {
       app.get("/sessions"),
       renewer.get("/sessions"),
       renewer.get("/session"),
+      app.post("/sessions/end-others", ""),
+      renewer.post("/sessions/end-others", ""),
     ] {
       expect refusal(reply) == "wrong_kind_of_token"
     }

@@ -82,6 +82,20 @@ pub fn end_tells_nothing(
   proof_only(identical(in_a, in_b) and look_alike(a, b, device.session_id()))
 }
 
+pub fn end_others_tells_nothing(
+  edit a: State,
+  edit b: State,
+  device: Device,
+  now: Moment,
+) -> ProofOnly<Bool> fails nothing {
+  proved require look_alike(a, b, device.session_id())
+  claim result
+
+  in_a = outcome(() => replies.end_others(edit a, device, now))
+  in_b = outcome(() => replies.end_others(edit b, device, now))
+  proof_only(identical(in_a, in_b) and look_alike(a, b, device.session_id()))
+}
+
 pub fn renew_tells_nothing(
   edit a: State,
   edit b: State,

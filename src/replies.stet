@@ -53,3 +53,17 @@ pub fn end(edit state: State, device: Device, id: Str, now: Moment) {
   reason: Reason = if id == own_id { :signed_out } else { :revoked }
   if not state.end(own.user, id, reason, now) { fail error.not_found() }
 }
+
+pub fn end_others(edit state: State, device: Device, now: Moment) -> Ended {
+  // A device that's let in revokes each of its owner's other sessions, and is told how many.
+  claim succeeds == device.is_signed_in(old state, now)
+  claim if succeeds and (old state).sessions.row(device.session_id()) is some(own) {
+    state.has_ended_all(old state, own.user, device.session_id(), :revoked, now)
+      and result.ended == (old state).active_except(own.user, device.session_id(), now).size()
+  }
+
+  claim if fails { identical(state, old state) }
+
+  (own_id, own) = device.session(state, now)
+  Ended { ended: state.end_all(own.user, own_id, :revoked, now) }
+}

@@ -9,7 +9,7 @@ import server/verbs { Verbs }
 import ./callers { Application, Bearer, Device, Renewer }
 import ./listing { Listing }
 import ./policy { Policy }
-import ./replies { Identity }
+import ./replies { Ended, Identity }
 import ./session { DeviceName, Position, Renewal, Session, User }
 import ./state { State, database }
 import ./tokens { Purpose, Signer, Token }
@@ -22,6 +22,7 @@ pub fn add_routes(edit router: http.Router<Bearer>) {
   router.read("GET /session", identify)
   router.read("GET /sessions", list)
   router.write("DELETE /sessions/:id", end)
+  router.write("POST /sessions/end-others", end_others)
 }
 
 // A change can't use the key, so these are signed before it, and only sent if it allows.
@@ -196,5 +197,17 @@ fn end(device: Device, id: Str) {
   database.change(device.by, (state, tx) => {
     replies.end(edit state, device, id, tx.now)
     tx.allow_when_full()
+  })
+}
+
+fn end_others(device: Device) -> Ended {
+  // A 200 means that the endings have been saved.
+  claim if succeeds {
+    replies.end_others returned result and Database.change returned _
+  }
+
+  database.change(device.by, (state, tx) => {
+    tx.allow_when_full()
+    replies.end_others(edit state, device, tx.now)
   })
 }
