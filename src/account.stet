@@ -1,6 +1,7 @@
 // The routes by which the application looks at a person's account, and takes it back from a thief.
 // Its writes use `database.change`, so that no idempotency key can make one be skipped.
 import error
+import format
 import json { Json }
 import server/http { Request }
 import server/saved_state { Database }
@@ -15,13 +16,21 @@ pub fn add_routes(edit router: http.Router<Bearer>) {
   router.read("GET /account", show)
   router.write("POST /account/end", end)
   router.write("POST /account/end-all", end_all)
+  router.write("POST /account/lock", lock)
+  router.write("POST /account/unlock", unlock)
 }
 
 data Wanted is http.Query { user: User, from: Text = "" }
 
-fn show(_: Application, request: Request, wanted: Wanted) -> Listing {
+data Account { sessions: format.Flat<Listing>, locked_at: Moment? }
+Account is Json { writes_null = true }
+
+fn show(_: Application, request: Request, wanted: Wanted) -> Account {
   now = Clock.now()
-  database.read(request, state => listing.list(state, wanted.user, none, wanted.from, now))
+  database.read(request, state => Account {
+    sessions: format.Flat(listing.list(state, wanted.user, none, wanted.from, now)),
+    locked_at: state.locks.get(wanted.user),
+  })
 }
 
 data OneSession is Json { user: User, session_id: Text }
@@ -61,5 +70,30 @@ fn end_all(app: Application, target: AllSessions) -> Ended {
   database.change(app.by, (state, tx) => {
     tx.allow_when_full()
     Ended { ended: state.end_all(target.user, target.keep, target.reason.saved, tx.now) }
+  })
+}
+
+data Person is Json { user: User }
+
+fn lock(app: Application, target: Person) -> Ended {
+  // A 200 means that this person's lock and endings have been saved, and has their count.
+  claim if succeeds {
+    State.lock(user: target.user) returned result.ended and Database.change returned _
+  }
+
+  database.change(app.by, (state, tx) => {
+    tx.allow_when_full()
+    Ended { ended: state.lock(target.user, tx.now) }
+  })
+}
+
+fn unlock(app: Application, target: Person) {
+  // It only unlocks the person who was named, and a 204 means that this has been saved.
+  claim before State.unlock(_, user) { user == target.user }
+  claim if succeeds { State.unlock returned _ and Database.change returned _ }
+
+  database.change(app.by, (state, tx) => {
+    state.unlock(target.user)
+    tx.allow_when_full()
   })
 }

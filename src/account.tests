@@ -1,10 +1,12 @@
 // Taking an account back, on the real server with a simulated network, disk and clock.
 import json
 import tasks
-import server/scenarios { Reply, anonymous, power_loss, start }
+import server/scenarios {
+  Reply, anonymous, day, kill, move_clock, power_loss, start, stored_rows, wait,
+}
 import ./clients {
-  account_of, app_token, bearing, sign_out_everywhere, end_by_support, end_others, refusal, renew,
-  secrets, sign_in, using,
+  account_of, app_token, bearing, sign_out_everywhere, end_by_support, end_others, lock_account,
+  unlock_account, refusal, renew, secrets, sign_in, using,
 }
 import ./main
 
@@ -67,6 +69,8 @@ test "only the application's token works on an account" {
       ("GET", "/account?user=ann", ""),
       ("POST", "/account/end", own_session[..]),
       ("POST", "/account/end-all", `{"user":"ann","reason":"password_changed"}`),
+      ("POST", "/account/lock", `{"user":"ann"}`),
+      ("POST", "/account/unlock", `{"user":"ann"}`),
     ] {
       expect anonymous().call(method, path, body).status() == 401
       for token in ["access_token", "renewal_token"] {
@@ -82,7 +86,13 @@ test "only the application's token works on an account" {
 test "each account route needs a user of 1 to 256 bytes" {
   with_server(() => {
     for user in ["", "x".repeat(257), "é".repeat(129)] {
-      for reply in [account_of(user), end_by_support(user, "a"), sign_out_everywhere(user)] {
+      for reply in [
+        account_of(user),
+        end_by_support(user, "a"),
+        sign_out_everywhere(user),
+        lock_account(user),
+        unlock_account(user),
+      ] {
         expect reply.status() == 400
       }
     }
@@ -195,5 +205,121 @@ test "when two devices each end all the others at the same time, just one is lef
     winner = if replies[0].status() == 200 { 0 } else { 1 }
     expect replies[winner].int_at("ended") == 1 and renew(devices[winner]).status() == 200
     expect refusal(replies[1 - winner]) == "revoked" and why_ended(devices[1 - winner]) == "revoked"
+  })
+}
+
+test "a lock ends every session, forgets none, and refuses sign-ins until it's lifted" {
+  scenarios.run(main.main, settings: secrets + ["MAX_HISTORY=1"], () => {
+    (a, _, _) = (sign_in("ann", "a"), sign_in("ann", "b"), sign_in("ann", "c"))
+    expect not using(a).get("/sessions").contains("locked_at")
+    expect lock_account("ann").body == `{"ended":3}`
+    refused = sign_in("ann")
+    expect refused.status() == 403 and refused.text_at("error") == "account_locked"
+
+    page = account_of("ann")
+    expect sizes(page) == (0, 3) and endings(page, "reason").all(it => it == "account_locked")
+    expect endings(page, "ended_at").all(it => it == page.text_at("locked_at"))
+
+    kill()
+    start([])
+    expect sign_in("ann").status() == 403
+    expect lock_account("ann").int_at("ended") == 0 and account_of("ann").body == page.body
+    expect sign_in("ANN").status() == 201
+
+    expect unlock_account("ann").status() == 204 and why_ended(a) == "account_locked"
+    d = sign_in("ann", "d")
+    after = account_of("ann")
+    expect sizes(after) == (1, 1) and after.text_at("active.0.id") == id_of(d)
+    expect after.json_at("locked_at") == "null"
+  })
+}
+
+test "someone who never signed in can be locked, and a refusal doesn't use up their key" {
+  with_server(() => {
+    user = "a/b +&é%"
+    expect account_of(user).body == `{"active":[],"ended":[],"next":null,"locked_at":null}`
+    expect unlock_account(user).status() == 204
+    expect lock_account(user).int_at("ended") == 0
+    expect account_of(user).text_at("locked_at").starts_with("2027-03-01T09:00")
+
+    app = bearing(app_token).with_header("idempotency-key", "one")
+    body = json.object().put("user", user).put("device", "phone").finish()
+    expect app.post("/sessions", body).status() == 403
+    expect unlock_account(user).status() == 204
+    expect app.post("/sessions", body).status() == 201
+
+    // A repeat isn't a new sign-in.
+    expect lock_account(user).int_at("ended") == 1
+    expect app.post("/sessions", body).status() == 409
+  })
+}
+
+test "a lock outlasts every session, and nothing but an unlock lifts it" {
+  scenarios.run(main.main, settings: secrets + ["IDLE_LIMIT=2s"], () => {
+    _ = sign_in("ann", "a")
+    move_clock(1s)
+    b = sign_in("ann", "b")
+    move_clock(1s)
+    expect lock_account("ann").int_at("ended") == 1
+    expect end_by_support("ann", id_of(b)).status() == 204
+    expect sign_out_everywhere("ann", keep: b).int_at("ended") == 0
+    expect unlock_account("an").status() == 204
+    expect endings(account_of("ann"), "reason") == ["account_locked", "idle"]
+
+    move_clock(day * 366)
+    wait(5s)
+    expect sizes(account_of("ann")) == (0, 0) and stored_rows("sessions").is_empty()
+    expect sign_in("ann").status() == 403
+  })
+}
+
+test "no sign-in or renewal that races with a lock gets past it" {
+  with_server(() => {
+    stolen = sign_in("ann")
+    (locking, joined, renewed) = simulate(only: [], () => {
+      tasks.all(() => lock_account("ann"), () => sign_in("ann"), () => renew(stolen))
+    })
+
+    expect joined.status() is 201 | 403
+    count = if joined.status() == 201 { 2 } else { 1 }
+    expect locking.int_at("ended") == count and sizes(account_of("ann")) == (0, count)
+    for grant in [stolen, joined, renewed] {
+      if grant.status() < 300 { expect why_ended(grant) == "account_locked" }
+    }
+  })
+}
+
+test "whatever fails, a lock and its endings are saved together or not at all" {
+  set_time_limit(120s)
+  with_server(() => {
+    for _ in 0..2 { _ = sign_in("ann") }
+    reply = simulate(() => lock_account("ann"))
+    power_loss()
+    start([])
+    page = account_of("ann")
+    was_saved = page.json_at("locked_at") != "null"
+    expect sizes(page) == if was_saved { (0, 2) } else { (2, 0) }
+    expect sign_in("ann").status() == if was_saved { 403 } else { 201 }
+    if reply.end is :status(200) { expect was_saved }
+  })
+}
+
+test "a repeated idempotency key skips none of these calls" {
+  with_server(() => {
+    app = bearing(app_token).with_header("idempotency-key", "one")
+    bob = using(sign_in("bob")).with_header("idempotency-key", "one")
+    for _ in 0..2 {
+      (a, _, _) = (sign_in("ann"), sign_in("ann"), sign_in("bob"))
+      expect bob.post("/sessions/end-others", "").int_at("ended") == 1
+      one = json.object().put("user", "ann").put("session_id", id_of(a)).finish()
+      expect app.post("/account/end", one).status() == 204
+      all = `{"user":"ann","reason":"password_changed"}`
+      expect app.post("/account/end-all", all).int_at("ended") == 1
+      expect app.post("/account/lock", `{"user":"ann"}`).int_at("ended") == 0
+      expect sign_in("ann").status() == 403
+      expect app.post("/account/unlock", `{"user":"ann"}`).status() == 204
+    }
+
+    expect sizes(account_of("bob")) == (1, 2) and sign_in("ann").status() == 201
   })
 }

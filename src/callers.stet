@@ -158,3 +158,7 @@ pub fn unknown_session() -> error.Error {
 pub fn session_ended(reason: Reason) -> error.Error {
   error.new(401, "This session has ended. Sign in again.", code: "{reason}")
 }
+
+pub fn account_locked() -> error.Error {
+  error.new(403, "This account is locked.", code: "account_locked")
+}

@@ -54,3 +54,11 @@ pub fn sign_out_everywhere(
   if keep is some(grant) { body = body.put("keep", grant.text_at("session_id")) }
   bearing(app_token).post("/account/end-all", body.finish())
 }
+
+pub fn lock_account(user: Str) -> Reply {
+  bearing(app_token).post("/account/lock", json.object().put("user", user).finish())
+}
+
+pub fn unlock_account(user: Str) -> Reply {
+  bearing(app_token).post("/account/unlock", json.object().put("user", user).finish())
+}

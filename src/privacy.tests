@@ -1,7 +1,7 @@
 // The proofs stop at the handlers, so this compares what the real server sends, byte for byte.
 import server/scenarios { Reply, TestClient, anonymous, as_user }
 import server/two_worlds
-import ./clients { end, renew, secrets, sign_in, using }
+import ./clients { app_token, end, lock_account, renew, secrets, sign_in, using }
 import ./main
 
 with scenarios
@@ -39,5 +39,24 @@ test "nobody else can tell that Ann has signed in, or that a session of hers has
     expect end(by: phone, target: hidden).status() == 404
     cursor = using(phone).get("/sessions").text_at("next")
     worlds.also_get(["/sessions?from={cursor}", "/sessions?from=8{"7".repeat(15)}"])
+  })
+}
+
+test "nobody else can tell that Ann is locked" {
+  set_time_limit(120s)
+  two_worlds.run(with_server, worlds => {
+    _ = sign_in("ann")
+    (phone, laptop) = (sign_in("an", "phone"), sign_in("an", "laptop"))
+    _ = worlds.secretly(
+      owner: as_user("application").with_header("authorization", "Bearer {app_token}"),
+      outsiders: [
+        holder("phone", phone, "access_token"),
+        holder("laptop", laptop, "renewal_token"),
+        anonymous(),
+      ],
+      () => lock_account("ann"),
+    )
+
+    worlds.also_get(["/account?user=ann"])
   })
 }

@@ -97,6 +97,7 @@ fn start(app: Application, request: Request, new: NewSession) -> Response {
   id = codec.hex(Random.bytes(16))
   first = sign(id, 0)
   response = database.write(request, app.by, (state, tx) => {
+    if state.locks.has(new.user) { fail callers.account_locked() }
     session = state.start(id, new.user, new.device, tx.now, policy())
     tx.mark_response_secret()
     Created(grant(first, session)).respond()

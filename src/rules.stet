@@ -8,7 +8,7 @@ pub const device_account_prefix = "session:"
 
 pub State is saved_state.Stored {
   fn rules(before: State, after: State, edit tx: Tx) {
-    State { sessions, trimming } = after
+    State { sessions, trimming, locks: _ } = after
     policy = settings.Given<Policy>.get()
 
     same_owner = sessions.all_changes(before.sessions, (_, earlier, later) => {

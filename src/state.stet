@@ -13,6 +13,9 @@ pub type State {
 
   // The users whose sign-in still has endings to forget, and when the next batch is due.
   pub readonly trimming: store.Table<Text, Moment, store.InMemory, TrimIndexes> = store.Table(),
+
+  // The users who can't sign in, and since when.
+  pub readonly locks: store.Table<Text, Moment> = store.Table(),
 }
 
 pub State is store.Tables

@@ -36,6 +36,14 @@ test "signing out everywhere saves the ending of a session that has run out, and
   expect state.reason("a") == :idle and state.reason("b") == :password_changed
 }
 
+test "a session that runs out at the very moment of a lock keeps its own reason" {
+  var state = State {}
+  _ = state.start("a", "ann", "a", at(0s), Policy { idle_limit: 2s })
+  _ = state.start("b", "ann", "b", at(1s), Policy { idle_limit: 2s })
+  expect state.lock("ann", at(2s)) == 1
+  expect state.reason("a") == :idle and state.reason("b") == :account_locked
+}
+
 // The tests below break each of `State.rules` on purpose, so that it's noticed if one is weakened.
 
 fn rule_broken_by(before: State, after: State, now: Moment, by: Str = "session:a") -> Text {

@@ -49,3 +49,24 @@ pub fn State.end_all(edit self, user: Str, keep: Str?, reason: Reason, now: Mome
 
   count
 }
+
+// Returns how many sessions it ended.
+pub fn State.lock(edit self, user: User, now: Moment) -> Int {
+  claim @has_ended_all(old self, user, none, :account_locked, now)
+  claim result == (old self).active_count(user, now)
+
+  // The first lock's time stands, and nobody else is locked or unlocked.
+  claim @locks.row(user) == ((old @locks).row(user) else now)
+  claim @locks.differs_only_at(old @locks, user)
+
+  if not @locks.has(user) { @locks.insert(user, now) }
+  @end_all(user, none, :account_locked, now)
+}
+
+pub fn State.unlock(edit self, user: Str) {
+  // It lifts this one lock, and revives no session.
+  claim @locks.row(user) is none and @locks.differs_only_at(old @locks, user)
+  claim identical(@sessions, old @sessions)
+
+  if @locks.has(user) { @locks.remove(user) }
+}
