@@ -1,5 +1,5 @@
-// The rules that every change to the stored sessions keeps, whichever route or job makes it. Each
-// is checked before the change is saved, and all but the last two are also proved.
+// The rules that every change to the sessions or the locks keeps, whichever route or job makes it.
+// Each is checked before the change is saved, and all but the last three are also proved.
 part of state
 
 // A change's `tx.user_id` says whose token it was made with. A device's ends in its session's id.
@@ -8,7 +8,7 @@ pub const device_account_prefix = "session:"
 
 pub State is saved_state.Stored {
   fn rules(before: State, after: State, edit tx: Tx) {
-    State { sessions, trimming, locks: _ } = after
+    State { sessions, trimming, locks } = after
     policy = settings.Given<Policy>.get()
 
     same_owner = sessions.all_changes(before.sessions, (_, earlier, later) => {
@@ -195,6 +195,36 @@ pub State is saved_state.Stored {
     // their own sign-in. Even then it has to be over, or be making way at the cap.
     proved require kept_history
 
+    stays_out = sessions.all_changes(before.sessions, (_, earlier, later) => {
+      session = later else return true
+      earlier is not none or not (before.locks.has(session.user) or locks.has(session.user))
+    })
+
+    kept_out = tx.keeps_rule("a locked account gets no session", stays_out)
+
+    // Nobody signs in while they're locked, even by a change that lifts the lock.
+    proved require kept_out
+
+    locks_are_whole = locks.all_changes(before.locks, (user, earlier, later) => {
+      locked_at = later else return true
+      earlier is none and locked_at == tx.now and after.open_count(user) == 0
+    })
+
+    kept_locks = tx.keeps_rule("a lock is dated once, and leaves no session open", locks_are_whole)
+
+    // A lock saves an ending for every session, so none comes back if the clock is set back.
+    proved require kept_locks
+
+    blames_a_lock = sessions.all_changes(before.sessions, (_, _, later) => {
+      session = later else return true
+      session.ending?.reason != :account_locked or locks.has(session.user)
+    })
+
+    kept_blame = tx.keeps_rule("only a lock ends a session as locked", blames_a_lock)
+
+    // Nobody is told that their account was locked unless it was.
+    proved require kept_blame
+
     // A proof doesn't know what this count is.
     only_past_limit = sessions.all_changes(before.sessions, (id, earlier, later) => {
       was = earlier else return true
@@ -212,6 +242,9 @@ pub State is saved_state.Stored {
     })
 
     tx.guard_rule("a session is only changed by someone who may", by_right)
+
+    by_application = locks.all_changes(before.locks, (_, _, _) => tx.user_id == application_account)
+    tx.guard_rule("only the application locks or unlocks", by_application)
   }
 }
 

@@ -55,7 +55,7 @@ fn rule_broken_by(before: State, after: State, now: Moment, by: Str = "session:a
   tx.broken_rule.map(rule => "{rule.text()}") else ""
 }
 
-// The same, for a change to the session "a".
+// The same, for a change to the session "a". If its ending blames a lock, Ann has one.
 fn broken_rule(
   earlier: Session?,
   later: Session?,
@@ -65,6 +65,7 @@ fn broken_rule(
 ) -> Text {
   var before = State {}
   for i, other in others { before.sessions.insert("other {i}", other) }
+  if later?.ending?.reason == :account_locked { before.locks.put("ann", now) }
   var after = copy before
   if earlier is some(was) { before.sessions.insert("a", was) }
   if later is some(session) { after.sessions.insert("a", session) }
@@ -281,4 +282,46 @@ fn rule_broken_by_finishing(before: State, ids: [Str]) -> Text {
   for id in ids { after.sessions.remove(id) }
   after.trimming.remove("ann")
   rule_broken_by(before, after, at(2h), "")
+}
+
+// Returns Ann's one session, before and after she's locked at 1h.
+fn around_a_lock() -> (State, State) {
+  var open = State {}
+  open.sessions.insert("a", started("ann", 0s))
+  var locked = copy open
+  expect locked.lock("ann", at(1h)) == 1
+  (open, locked)
+}
+
+test "a lock and its endings come together, and its time is true" {
+  (open, locked) = around_a_lock()
+  expect rule_broken_by(open, locked, at(1h), "application") == ""
+
+  rule = "a lock is dated once, and leaves no session open"
+  var only_locked = copy open, only_ended = copy open, moved = copy locked, backdated = copy open
+  only_locked.locks.put("ann", at(1h))
+  expect only_ended.end("ann", "a", :account_locked, at(1h))
+  moved.locks.put("ann", at(2h))
+  backdated.locks.put("bo", at(0s))
+  expect rule_broken_by(open, only_locked, at(1h)) == rule
+  expect rule_broken_by(open, only_ended, at(1h)) == "only a lock ends a session as locked"
+  expect rule_broken_by(locked, moved, at(2h)) == rule
+  expect rule_broken_by(open, backdated, at(1h)) == rule
+}
+
+test "a locked account gets no session, even from a change that unlocks it" {
+  (_, locked) = around_a_lock()
+  var after = copy locked
+  if each(false, true) { after.unlock("ann") }
+  after.sessions.insert("b", started("ann", 2h))
+  expect rule_broken_by(locked, after, at(2h), "application") == "a locked account gets no session"
+}
+
+test "neither a device nor a job can lock or unlock" {
+  var locked = State {}
+  _ = locked.lock("ann", at(0s))
+  by = each("", "session:a")
+  rule = "only the application locks or unlocks"
+  expect rule_broken_by(State {}, locked, at(0s), by) == rule
+  expect rule_broken_by(locked, State {}, at(0s), by) == rule
 }
