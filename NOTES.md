@@ -1,7 +1,7 @@
 # Notes
 
 ## Open questions
-None.
+- Should a small server refuse sign-ins sooner, so that a very large account can always be taken back? Once memory is full, a request gets about an 80th of it, and ending a session takes about 5 KB. So with less than 0.5 MB of `STET_MEMORY` for each of `MAX_DEVICES`, such a call may get a 5xx. Keeping that room free would cost a 48 MB server with `MAX_DEVICES=1000` a third of its sessions. For now sign-ins are as before, and README.md gives the size.
 
 ## Rules that must always hold
 1. Each of my renewal tokens is replaced once. If I retry the latest one within the grace period, I get exactly the same replacement, and nothing changes.
@@ -39,4 +39,5 @@ None.
 - A deadline's ending is saved within seconds, and then stands even if the clock is set back. While the store is full it may stay unsaved, and the session is still deleted on time.
 - A `POST /sessions` that repeats an `idempotency-key` within a day gets 409, since replies with tokens aren't stored. It does so even if the person has been locked since. A sign-in that got 403 doesn't use up its key. There's no limit on how many keys the application uses. The other routes ignore that header.
 - If an ending can't be saved, as on a full disk, the request gets a 5xx and no tokens, and the session may go on. A request that changes nothing, such as a retry, needs no room.
+- A lock takes memory of its own. Once sign-ins get 507 it comes out of a small reserve, and if that's used up too, a lock may get 507. Signing the person out everywhere still works then.
 - Wrong guesses at `APP_TOKEN` aren't slowed.

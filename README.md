@@ -23,6 +23,8 @@ It speaks plain HTTP, so put it behind a proxy that ends TLS, and set `HOSTS` to
 
 Sessions are kept in memory, at up to about 1 KB each, until 365 days after they end, or until `MAX_HISTORY` leaves no room for them. Sign-ins may get 507 once three quarters of it is used (`STET_MEMORY` sets the limit), so allow for `MAX_DEVICES` plus `MAX_HISTORY` sessions a person. A sign-in's `idempotency-key` also takes memory for a day, so if your application sends those, have it limit how often a person can sign in.
 
+Accounts can still be taken back when sign-ins get 507, if `STET_MEMORY` is at least 0.5 MB for each of `MAX_DEVICES`. That's 500 MB for 1000.
+
 A history that's far over the limit, as after you lower it, makes that person's next sign-in wait for about a second for every 20,000 endings that go.
 
 **Change `TOKEN_KEY` whenever you restore a backup,** which signs everyone out. A restore signs nobody out by itself. Sessions that have ended since the backup would work again, even one that was ended because it was stolen, and so would tokens that have been spent since.

@@ -1,5 +1,6 @@
 // Taking an account back, on the real server with a simulated network, disk and clock.
 import json
+import runtime
 import tasks
 import server/scenarios {
   Reply, anonymous, day, kill, move_clock, power_loss, start, stored_rows, wait,
@@ -321,5 +322,24 @@ test "a repeated idempotency key skips none of these calls" {
     }
 
     expect sizes(account_of("bob")) == (1, 2) and sign_in("ann").status() == 201
+  })
+}
+
+// This shortage leaves the store no reserve at all. test/full_memory.py fills real memory, and also
+// locks someone who has no session.
+test "large accounts can be taken back when memory is too full for sign-ins" {
+  set_time_limit(120s)
+  scenarios.run(main.main, settings: secrets + ["MAX_DEVICES=100"], () => {
+    (ann, bo, cy) = ("a".repeat(256), "\u{0}".repeat(256), "cy")
+    grants = List.filled_by(100, _ => (sign_in(ann), sign_in(bo), sign_in(cy)))
+    runtime.simulate_memory_shortage(true)
+    expect sign_in("di").status() == 507
+
+    expect lock_account(ann).body == `{"ended":100}` and sign_in(ann).status() == 403
+    expect end_by_support(bo, id_of(grants[0].1)).status() == 204
+    expect sign_out_everywhere(bo).body == `{"ended":99}`
+    expect end_others(grants[0].2).body == `{"ended":99}`
+    expect sizes(account_of(cy)) == (1, 50)
+    expect unlock_account(ann).status() == 204 and sign_in(ann).status() == 507
   })
 }

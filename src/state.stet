@@ -28,7 +28,12 @@ pub data SessionIndexes {
   open: store.Index<Text>,             // those with no saved ending, by user
   history: store.Index<(Text, Text)>,  // the others, by user and by `place`
   due: store.Due,
+  room: store.Index<Text>,  // the open ones again, each under `room_for_ending`
 }
+
+// A full store refuses a change that adds more than a few KB, even with `allow_when_full`. So an
+// open session takes up as much as its ending will add, and ending any number of them adds nothing.
+const room_for_ending: Text = " ".repeat(64)
 
 SessionIndexes is store.Indexes<Text, Session> {
   fn add_keys(edit self, id: Text, session: Session) {
@@ -37,6 +42,7 @@ SessionIndexes is store.Indexes<Text, Session> {
       @due.add(ending.at + history_period)
     } else {
       @open.add(session.user)
+      @room.add(room_for_ending)
       @due.add(session.deadline())
     }
   }

@@ -38,7 +38,8 @@ pub fn State.end_all(edit self, user: Str, keep: Str?, reason: Reason, now: Mome
   claim result == (old self).active_except(user, keep, now).size()
 
   var count = 0
-  for (id, session) in @open_sessions(user) {
+  for id in @sessions.all_with_key(it => it.open, user).keys() {
+    session = @sessions.get(id) else panic("an id from an index has a session")
     if session.ending_by(now) is none {
       if keep == id { continue }
       count += 1
