@@ -1,7 +1,10 @@
 // Runs generated histories on the real server and on a plain model of SPEC.md, which keeps every
 // token that it has seen in a list, and calls nothing of the server's.
 import server/scenarios { Reply, checkpoint, kill, move_clock, set_disk_fault, start }
-import ./clients { end, refusal, renew, secrets, sign_in, using }
+import ./clients {
+  account_of, end, end_by_support, end_others, lock_account, refusal, renew, secrets, sign_in,
+  sign_out_everywhere, unlock_account, using,
+}
 import ./main
 
 with scenarios
@@ -20,11 +23,21 @@ table History | limit: Int {
   roomy       | 1_000
 }
 
+type Cause = password_changed | ended_by_support
+
+type TakeBack =
+  | end_one(owner: Person, target: Pick)
+  | end_all(owner: Person, cause: Cause, keep: Pick?)
+  | end_others(Pick)
+  | lock(Person)
+  | unlock(Person)
+
 type Action =
   | join(Person)
   | keep_up(Pick)
   | present(chain: Pick, token: Pick)
   | finish(by: Pick, target: Pick)
+  | take_back(TakeBack)
   | pass(Tens)
   | crash
 
@@ -43,11 +56,19 @@ data Chain {
 
 const forgotten = "unknown_session"
 
-data Model { max_history: Int, chains: List<Chain> = [], minute: Int = 0, turn: Int = 0 }
+data Model {
+  max_history: Int,
+  chains: List<Chain> = [],
+  locked: Set<Text> = Set(),
+  minute: Int = 0,
+  turn: Int = 0,
+}
 
 fn from_end(size: Int, pick: Pick) -> Int { size - 1 - pick % size }
 
 fn Chain.newest(self) -> Reply { @grants[@grants.size - 1] }
+
+fn Chain.id(self) -> Text { @newest().text_at("session_id") }
 
 fn Chain.end(edit self, reason: Str, minute: Int, turn: Int) {
   if @reason is not none { return }
@@ -72,10 +93,15 @@ fn Model.endings(self, owner: Person) -> List<Int> {
     }
   }
 
-  found.sorted_by(i => @chains[i].ended).reversed()
+  found.sorted_by(i => (@chains[i].ended, @chains[i].id())).reversed()
 }
 
 fn Model.join(edit self, owner: Person) {
+  if @locked.has(owner.name) {
+    expect sign_in(owner.name).status() == 403
+    return
+  }
+
   var active = List<Int>()
   for i, chain in @chains {
     if chain.owner == owner and chain.reason is none { active.push(i) }
@@ -150,6 +176,52 @@ fn Model.finish(edit self, by_pick: Pick, target_pick: Pick) {
   expect again.status() == if by == target { 401 } else { reply.status() }
 }
 
+// Returns how many it ended.
+fn Model.end_all(edit self, owner: Person, reason: Str, keep: Int?) -> Int {
+  var count = 0
+  for i in 0..@chains.size {
+    if @chains[i].owner == owner and @chains[i].reason is none and keep != i {
+      @chains[i].end(reason, @minute, @turn)
+      count += 1
+    }
+  }
+
+  count
+}
+
+fn Model.take_back(edit self, step: TakeBack) {
+  match step {
+    :end_one(owner, pick) => {
+      edit chain = @chains[from_end(@chains.size, pick)]
+      is_theirs = chain.owner == owner and chain.reason != forgotten
+      expect end_by_support(owner.name, chain.id()).status() == if is_theirs { 204 } else { 404 }
+      if is_theirs { chain.end("ended_by_support", @minute, @turn) }
+    }
+    :end_all(owner, cause, pick) => {
+      keep = pick.map(it => from_end(@chains.size, it))
+      reply = sign_out_everywhere(owner.name, cause.name, keep.map(at => @chains[at].newest()))
+      expect reply.int_at("ended") == @end_all(owner, cause.name, keep)
+    }
+    :end_others(pick) => {
+      by = from_end(@chains.size, pick)
+      reply = end_others(@chains[by].newest())
+      if @access_refusal(@chains[by]) is some(code) {
+        expect refusal(reply) == code
+      } else {
+        expect reply.int_at("ended") == @end_all(@chains[by].owner, "revoked", by)
+      }
+    }
+    :lock(owner) => {
+      expect lock_account(owner.name).int_at("ended") == @end_all(owner, "account_locked", none)
+      @locked.add(owner.name)
+    }
+    :unlock(owner) => {
+      expect unlock_account(owner.name).status() == 204
+      @locked.retain(name => name != owner.name)
+    }
+  }
+}
+
 fn Model.pass(edit self, minutes: Int) {
   move_clock(1m * minutes)
   for _ in 0..minutes {
@@ -161,29 +233,35 @@ fn Model.pass(edit self, minutes: Int) {
   }
 }
 
-// Every device asks for its list.
+// Every device asks for its list, and the application for each account.
 fn Model.compare(self) {
   for viewer in @chains {
     reply = using(viewer.newest()).get("/sessions")
     if @access_refusal(viewer) is some(code) {
       expect refusal(reply) == code
-      continue
+    } else {
+      @compare_list(viewer.owner, reply)
     }
-
-    var shown = List<(Text, Text)>()
-    for i in 0..reply.int_at("active.size") {
-      shown.push((reply.text_at("active.{i}.id"), "active"))
-    }
-
-    for i in 0..reply.int_at("ended.size") {
-      shown.push((reply.text_at("ended.{i}.id"), reply.text_at("ended.{i}.reason")))
-    }
-
-    own = @chains.filter(chain => chain.owner == viewer.owner and chain.reason != forgotten)
-    expected =
-      own.map(chain => (chain.newest().text_at("session_id"), copy (chain.reason else "active")))
-    expect shown.sorted() == expected.sorted()
   }
+
+  for owner in Person.all {
+    reply = account_of(owner.name)
+    @compare_list(owner, reply)
+    expect (reply.json_at("locked_at") != "null") == @locked.has(owner.name)
+  }
+}
+
+fn Model.compare_list(self, owner: Person, reply: Reply) {
+  var shown = List<(Text, Text)>()
+  for i in 0..reply.int_at("active.size") { shown.push((reply.text_at("active.{i}.id"), "active")) }
+
+  for i in 0..reply.int_at("ended.size") {
+    shown.push((reply.text_at("ended.{i}.id"), reply.text_at("ended.{i}.reason")))
+  }
+
+  own = @chains.filter(chain => chain.owner == owner and chain.reason != forgotten)
+  expected = own.map(chain => (chain.id(), copy (chain.reason else "active")))
+  expect shown.sorted() == expected.sorted()
 }
 
 fn play(history: History, actions: [Action]) {
@@ -198,6 +276,7 @@ fn play(history: History, actions: [Action]) {
         :keep_up(chain) => model.present(chain, 0)
         :present(chain, token) => model.present(chain, token)
         :finish(by, target) => model.finish(by, target)
+        :take_back(step) => model.take_back(step)
         :pass(tens) => model.pass(tens * 10)
         :crash => {
           kill()
@@ -225,5 +304,15 @@ test "the server agrees with the model over a whole lifetime" {
     :pass(2),
     :keep_up(0),
     :keep_up(1),
+  ])
+}
+
+test "the server agrees with the model on which of a lock's endings a sign-in forgets" {
+  play(:one, [
+    :join(:ann),
+    :take_back(:lock(:ann)),
+    :join(:ann),
+    :take_back(:unlock(:ann)),
+    :join(:ann),
   ])
 }
