@@ -1,7 +1,7 @@
 # Notes
 
 ## Open questions
-- Should a small server refuse sign-ins sooner, so that a very large account can always be taken back? Once memory is full, a request gets about an 80th of it, and ending a session takes about 5 KB. So with less than 0.5 MB of `STET_MEMORY` for each of `MAX_DEVICES`, such a call may get a 5xx. Keeping that room free would cost a 48 MB server with `MAX_DEVICES=1000` a third of its sessions. For now sign-ins are as before, and README.md gives the size.
+- Is it right that a small server with a high `MAX_DEVICES` now refuses sign-ins sooner? Ending all of a large account at once needs more memory than a full server gives one request. So that it always works, a server with under 1 MB of `STET_MEMORY` for each of `MAX_DEVICES` keeps some free, as README.md says. That's nearly half of the sessions at 48 MB with 1000 devices, and nothing with the default of 10.
 
 ## Rules that must always hold
 1. Each of my renewal tokens is replaced once. If I retry the latest one within the grace period, I get exactly the same replacement, and nothing changes.

@@ -21,9 +21,9 @@ An HTTP service that keeps people signed in on their devices for weeks. Your app
 
 It speaks plain HTTP, so put it behind a proxy that ends TLS, and set `HOSTS` to its public names. `GET /healthz` says whether it's ready.
 
-Sessions are kept in memory, at up to about 1 KB each, until 365 days after they end, or until `MAX_HISTORY` leaves no room for them. Sign-ins may get 507 once three quarters of it is used (`STET_MEMORY` sets the limit), so allow for `MAX_DEVICES` plus `MAX_HISTORY` sessions a person. A sign-in's `idempotency-key` also takes memory for a day, so if your application sends those, have it limit how often a person can sign in.
+Sessions are kept in memory, at up to about 2 KB each with the longest names, until 365 days after they end, or until `MAX_HISTORY` leaves no room for them. Sign-ins may get 507 once three quarters of it is used (`STET_MEMORY` sets the limit), so allow for `MAX_DEVICES` plus `MAX_HISTORY` sessions a person. A sign-in's `idempotency-key` also takes memory for a day, so if your application sends those, have it limit how often a person can sign in.
 
-Accounts can still be taken back when sign-ins get 507, if `STET_MEMORY` is at least 0.5 MB for each of `MAX_DEVICES`. That's 500 MB for 1000.
+Accounts can still be taken back when sign-ins get 507. To leave room for that, a server with under 1 MB for each of `MAX_DEVICES` refuses sign-ins sooner: by 4 MB plus 32 KB a device, or a third of its memory if that's less. An account with 1,000 devices needs a server of at least 48 MB.
 
 A history that's far over the limit, as after you lower it, makes that person's next sign-in wait for about a second for every 20,000 endings that go.
 

@@ -1,5 +1,6 @@
 // The HTTP API, apart from the routes in account.stet. README.md describes it for callers.
 import codec
+import error
 import json { Json }
 import settings
 import tasks
@@ -7,6 +8,7 @@ import server/http { Created, Reply, Request, Response }
 import server/saved_state { Database }
 import server/verbs { Verbs }
 import ./callers { Application, Bearer, Device, Renewer }
+import ./headroom
 import ./listing { Listing }
 import ./policy { Policy }
 import ./replies { Ended, Identity }
@@ -96,9 +98,15 @@ fn start(app: Application, request: Request, new: NewSession) -> Response {
 
   id = codec.hex(Random.bytes(16))
   first = sign(id, 0)
+  is_full = headroom.is_reached(policy().max_devices)
   response = database.write(request, app.by, (state, tx) => {
     if state.locks.has(new.user) { fail callers.account_locked() }
+    stored = state.sessions.size()
     session = state.start(id, new.user, new.device, tx.now, policy())
+    if is_full and state.sessions.size() > stored {
+      fail error.new(507, "the memory that's left is kept for ending sessions", code: "memory")
+    }
+
     tx.mark_response_secret()
     Created(grant(first, session)).respond()
   })

@@ -1,7 +1,8 @@
 #!/usr/bin/env python3
 """Takes back large accounts, on a server whose memory is too full for sign-ins.
 
-The largest take a few minutes: PROGRAM=tmp/main PORT=8091 test/full_memory.py 1000
+With 1,000 devices and no headroom, it takes minutes, so run that by hand:
+PROGRAM=tmp/main PORT=8091 test/full_memory.py 1000M
 """
 import contextlib
 import http.client
@@ -16,9 +17,7 @@ from concurrent.futures import ThreadPoolExecutor
 from urllib.parse import quote
 
 APP_TOKEN = secrets.token_hex(32)
-DEVICES = int(sys.argv[1]) if sys.argv[1:] else 96
-ENV = {**os.environ, "APP_TOKEN": APP_TOKEN, "TOKEN_KEY": secrets.token_hex(32), "MAX_DEVICES": str(DEVICES),
-       "STET_MEMORY": f"{DEVICES // 2}M"}  # the least that README.md asks for
+ENV = {**os.environ, "APP_TOKEN": APP_TOKEN, "TOKEN_KEY": secrets.token_hex(32)}
 WORKERS = 16
 
 
@@ -55,30 +54,40 @@ def fill_memory(pool):
     expect(set(pool.map(one_share, range(WORKERS))), {507})
 
 
-def every_call_works(pool):
+def every_call_works(pool, devices):
     ann, bo, cy = people = [longest(name) for name in ["ann", "bo", "cy"]]
-    grants = {user: [grant for _, grant in pool.map(sign_in, [user] * DEVICES)] for user in people}
+    grants = {user: [grant for _, grant in pool.map(sign_in, [user] * devices)] for user in people}
     for request, reply in [
-        (lambda: act("lock", ann), (200, {"ended": DEVICES})),
+        (lambda: act("lock", ann), (200, {"ended": devices})),
         (lambda: sign_in(ann)[0], 403),
         (lambda: call("GET", f"/account?user={quote(bo)}", APP_TOKEN)[0], 200),
         (lambda: act("end", bo, session_id=grants[bo][0]["session_id"]), (204, None)),
-        (lambda: act("end-all", bo, reason="password_changed"), (200, {"ended": DEVICES - 1})),
+        (lambda: act("end-all", bo, reason="password_changed"), (200, {"ended": devices - 1})),
         (lambda: call("POST", "/sessions/end-others", grants[cy][0]["access_token"]),
-         (200, {"ended": DEVICES - 1})),
+         (200, {"ended": devices - 1})),
         (lambda: act("lock", longest("stranger")), (200, {"ended": 0})),
         (lambda: act("unlock", ann), (204, None)),
+        (lambda: sign_in(ann)[0], 201),  # It forgets more than it adds.
     ]:
         fill_memory(pool)
         expect(request(), reply)
 
 
-with tempfile.TemporaryDirectory() as data, ThreadPoolExecutor(WORKERS) as workers:
-    process = subprocess.Popen([ENV["PROGRAM"]], env={**ENV, "DATA": data},
-                               stdout=subprocess.PIPE, stderr=subprocess.DEVNULL)
-    try:
-        assert process.stdout.readline().startswith(b"ready")
-        every_call_works(workers)
-    finally:
-        process.kill()
-        process.wait()
+def try_server(memory, devices):
+    with tempfile.TemporaryDirectory() as data, ThreadPoolExecutor(WORKERS) as pool:
+        settings = {"DATA": data, "STET_MEMORY": memory, "MAX_DEVICES": str(devices), "MAX_HISTORY": "1"}
+        process = subprocess.Popen([ENV["PROGRAM"]], env={**ENV, **settings},
+                                   stdout=subprocess.PIPE, stderr=subprocess.DEVNULL)
+        try:
+            assert process.stdout.readline().startswith(b"ready")
+            every_call_works(pool, devices)
+        finally:
+            process.kill()
+            process.wait()
+
+
+if sys.argv[1:]:
+    try_server(sys.argv[1], 1000)
+else:
+    for cap in [48, 96, 1000]:  # The first is the most for which this server keeps no headroom.
+        try_server("48M", cap)
