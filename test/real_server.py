@@ -8,6 +8,7 @@ import secrets
 import shutil
 import subprocess
 from concurrent.futures import ThreadPoolExecutor
+from urllib.parse import quote
 
 APP_TOKEN = secrets.token_hex(32)
 ENV = {**os.environ, "APP_TOKEN": APP_TOKEN, "TOKEN_KEY": secrets.token_hex(32), "DATA": "data"}
@@ -50,6 +51,16 @@ def listing(grant, cursor=""):
     status, body = call("GET", f"/sessions?from={cursor}", grant["access_token"])
     assert status == 200, body
     return body
+
+
+def account(user):
+    status, body = call("GET", f"/account?user={quote(user)}", APP_TOKEN)
+    assert status == 200, body
+    return body
+
+
+def act(action, user, **fields):
+    return call("POST", f"/account/{action}", APP_TOKEN, {"user": user, **fields})
 
 
 def history(grant, active):
@@ -111,6 +122,39 @@ def the_largest_account_works():
         assert {entry["reason"] for entry in ended} == {"device_limit"}
 
 
+def the_largest_account_is_taken_back():
+    name = "\x02" * 256
+    with server(MAX_DEVICES="1000"), ThreadPoolExecutor(16) as pool:
+        kept, lost, *_ = pool.map(lambda _: sign_in(name, name), range(1000))
+        assert len(account(name)["active"]) == 1000
+        assert act("end", name, session_id=lost["session_id"]) == (204, None)
+        assert act("end-all", name, reason="password_changed", keep=kept["session_id"]) == (200, {"ended": 998})
+        assert len({entry["ended_at"] for entry in history(kept, active=1)[:998]}) == 1
+
+        list(pool.map(lambda _: sign_in(name, name), range(999)))
+        assert call("POST", "/sessions/end-others", kept["access_token"]) == (200, {"ended": 999})
+        assert len(history(kept, active=1)) == 1998
+
+
+def nothing_that_races_with_a_lock_gets_past_it():
+    with server(MAX_DEVICES="1000"), ThreadPoolExecutor(65) as pool:
+        grants = list(pool.map(sign_in, ["di"] * 1000))
+        sign_ins, renewals = [], []
+        for i in range(32):
+            if i == 16:
+                locking = pool.submit(act, "lock", "di")
+            sign_ins.append(pool.submit(call, "POST", "/sessions", APP_TOKEN, {"user": "di", "device": "x"}))
+            renewals.append(pool.submit(renew, grants[-1 - i]))
+
+        assert locking.result() == (200, {"ended": 1000})
+        assert {racer.result()[0] for racer in sign_ins} <= {201, 403}
+        replies = [racer.result()[1] for racer in sign_ins] + [racer.result() for racer in renewals]
+        assert account("di")["active"] == []
+        for grant in grants + [reply for reply in replies if "error" not in reply]:
+            assert renew(grant)["error"] in ("account_locked", "device_limit")
+            assert call("GET", "/session", grant["access_token"])[0] == 401
+
+
 def a_long_history_is_trimmed_by_the_next_sign_in():
     with server(MAX_HISTORY="100000"), ThreadPoolExecutor(16) as pool:
         list(pool.map(sign_in, ["cy"] * 5009))
@@ -138,9 +182,24 @@ def tokens_from_another_key_or_history_are_refused():
         assert renew(second)["error"] == renew(first)["error"] == "out_of_step"
 
 
+def a_restore_takes_locks_back_to_the_backup():
+    with server():
+        assert act("lock", "ed")[0] == 200
+
+    shutil.copytree("data", "before the locks changed")
+    with server():
+        assert act("unlock", "ed")[0] == 204 and act("lock", "flo")[0] == 200
+
+    with server(DATA="before the locks changed", TOKEN_KEY=secrets.token_hex(32)):
+        assert account("ed")["locked_at"] and not account("flo")["locked_at"]
+
+
 bad_settings_stop_it()
 the_app_token_needs_16_bytes()
 racing_retries_agree()
 the_largest_account_works()
+the_largest_account_is_taken_back()
+nothing_that_races_with_a_lock_gets_past_it()
 a_long_history_is_trimmed_by_the_next_sign_in()
 tokens_from_another_key_or_history_are_refused()
+a_restore_takes_locks_back_to_the_backup()
