@@ -55,16 +55,23 @@ table GivenReason  | saved: Reason {
   ended_by_support | :ended_by_support
 }
 
+spec fn GivenReason.is_saved_as(self, reason: Reason) -> Bool {
+  match self {
+    :password_changed => reason is :password_changed
+    :ended_by_support => reason is :ended_by_support
+  }
+}
+
 data AllSessions is Json { user: User, reason: GivenReason, keep: Text? }
 
 fn end_all(app: Application, target: AllSessions) -> Ended {
   // A 200 means that the endings that were asked for have been saved, and has their count.
   claim if succeeds {
-    State.end_all(
-      user: target.user,
-      keep: target.keep,
-      reason: target.reason.saved,
-    ) returned result.ended and Database.change returned _
+    State.end_all returned result.ended and Database.change returned _
+  }
+
+  claim before State.end_all(_, user, keep, reason, _) {
+    user == target.user and keep == target.keep and target.reason.is_saved_as(reason)
   }
 
   database.change(app.by, (state, tx) => {

@@ -2,7 +2,7 @@
 // function plays a few requests in a row, and uses none of the spec functions that the other claims
 // share. Nothing calls them.
 import ./policy { Policy }
-import ./session { Position, Reason }
+import ./session { Position, Reason, User }
 import ./state { State }
 
 // One use of a renewal token. The clock and the settings may be anything at each use.
@@ -66,7 +66,45 @@ pub fn an_ended_device_stays_out(
   claim result
 
   if not state.end(user, id, reason, now) { return true }
+  is_shut_out(edit state, id, later)
+}
+
+fn is_shut_out(edit state: State, id: Str, use: Use) -> Bool {
   state.sessions.get(id) is some(session)
-    and session.access(later.position, later.at) is :ended(_)
-    and not is_let_in(edit state, id, later)
+    and session.access(use.position, use.at) is :ended(_)
+    and not is_let_in(edit state, id, use)
+}
+
+// Once a person is signed out everywhere, a thief's tokens are no use, even if the clock is set
+// back.
+pub fn a_thief_is_signed_out(
+  edit state: State,
+  user: Str,
+  keep: Str?,
+  reason: Reason,
+  now: Moment,
+  stolen: Str,
+  later: Use,
+) -> Bool {
+  claim result
+
+  if keep == stolen or state.sessions.get(stolen)?.user != user { return true }
+  _ = state.end_all(user, keep, reason, now)
+  is_shut_out(edit state, stolen, later)
+}
+
+// Unlocking an account doesn't let the thief back in.
+pub fn a_thief_stays_out_after_a_lock(
+  edit state: State,
+  user: User,
+  now: Moment,
+  stolen: Str,
+  later: Use,
+) -> Bool {
+  claim result
+
+  if state.sessions.get(stolen)?.user != user { return true }
+  _ = state.lock(user, now)
+  state.unlock(user)
+  is_shut_out(edit state, stolen, later)
 }

@@ -91,6 +91,15 @@ pub fn end_others_tells_nothing(
   proved require look_alike(a, b, device.session_id())
   claim result
 
+  proof {
+    if a.sessions.row(device.session_id()) is some(own) {
+      prove a.active_except(own.user, device.session_id(), now)
+        == b.active_except(own.user, device.session_id(), now)
+      prove a.active_except(own.user, device.session_id(), now).size()
+        == b.active_except(own.user, device.session_id(), now).size()
+    }
+  }
+
   in_a = outcome(() => replies.end_others(edit a, device, now))
   in_b = outcome(() => replies.end_others(edit b, device, now))
   proof_only(identical(in_a, in_b) and look_alike(a, b, device.session_id()))

@@ -38,16 +38,40 @@ pub fn State.end_all(edit self, user: Str, keep: Str?, reason: Reason, now: Mome
   claim result == (old self).active_except(user, keep, now).size()
 
   var count = 0
-  for id in @sessions.all_with_key(it => it.open, user).keys() {
+  ids = @sessions.all_with_key(it => it.open, user).keys()
+  spec wanted = @active_except(user, keep, now)
+  spec var left = wanted
+  for done, id in ids {
+    invariant every other: Text {
+      if (old @sessions).row(other) is some(was)
+          and ids[..done].has(other)
+          and not (keep == other and was.is_active(now)) {
+        @sessions.row(other) == was.ended(reason, now)
+      } else {
+        @sessions.row(other) == (old @sessions).row(other)
+      }
+    }
+
+    invariant every other: Text {
+      left.has(other) == (wanted.has(other) and not ids[..done].has(other))
+    }
+
+    invariant count + left.size() == wanted.size()
+
+    prove not ids[..done].has(id)
     session = @sessions.get(id) else panic("an id from an index has a session")
     if session.ending_by(now) is none {
       if keep == id { continue }
       count += 1
+      prove left.has(id)
+      spec left = left.without(id)
     }
 
     _ = @end(user, id, reason, now)
   }
 
+  prove every id: Text { not left.has(id) }
+  prove left.size() == 0
   count
 }
 
