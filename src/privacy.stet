@@ -91,6 +91,7 @@ pub fn end_others_tells_nothing(
   proved require look_alike(a, b, device.session_id())
   claim result
 
+  // The same sessions end in both, so the counts agree.
   proof {
     if a.sessions.row(device.session_id()) is some(own) {
       prove a.active_except(own.user, device.session_id(), now)

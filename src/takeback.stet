@@ -40,7 +40,7 @@ pub fn State.end_all(edit self, user: Str, keep: Str?, reason: Reason, now: Mome
   var count = 0
   ids = @sessions.all_with_key(it => it.open, user).keys()
   spec wanted = @active_except(user, keep, now)
-  spec var left = wanted
+  spec var left = wanted  // those that have yet to be counted
   for done, id in ids {
     invariant every other: Text {
       if (old @sessions).row(other) is some(was)
