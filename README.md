@@ -1,6 +1,6 @@
 # Signed In Devices
 
-An HTTP service that keeps people signed in on their devices for weeks. Your application checks who someone is, and starts a session. The device then trades its renewal token for a fresh one each time it uses it. A prompt retry gets the same replacement, and any other reuse ends that device's session. People can list their sessions, see why each one ended, and end any of them.
+An HTTP service that keeps people signed in on their devices for weeks. Your application checks who someone is, and starts a session. The device then trades its renewal token for a fresh one each time it uses it. A prompt retry gets the same replacement, and any other reuse ends that device's session. People can list their sessions, see why each one ended, and end any of them. Your application can take an account back from a thief, by signing it out everywhere or locking it.
 
 ## Running it
 
@@ -10,7 +10,7 @@ An HTTP service that keeps people signed in on their devices for weeks. Your app
 
 | Setting | Default | |
 |-|-|-|
-| `APP_TOKEN` | required | Lets your application start sessions, for anyone. It needs at least 16 bytes. Make it random and different from `TOKEN_KEY`, and never give it to a device |
+| `APP_TOKEN` | required | Lets your application start, list and end anyone's sessions, and lock any account. It needs at least 16 bytes. Make it random and different from `TOKEN_KEY`, and never give it to a device |
 | `TOKEN_KEY` | required | At least 32 random bytes, which sign every token. Keep it across restarts, since a new one signs everyone out. Whoever has it can forge tokens |
 | `GRACE_PERIOD` | `30s` | How long after a renewal its retry is forgiven. `0` forgives none |
 | `IDLE_LIMIT` | `14d` | How long a session lasts without a renewal, from `1s` to `36500d` |
@@ -27,7 +27,7 @@ Accounts can still be taken back when sign-ins get 507. To leave room for that, 
 
 A history that's far over the limit, as after you lower it, makes that person's next sign-in wait for about a second for every 20,000 endings that go.
 
-**Change `TOKEN_KEY` whenever you restore a backup,** which signs everyone out. A restore signs nobody out by itself. Sessions that have ended since the backup would work again, even one that was ended because it was stolen, and so would tokens that have been spent since.
+**Change `TOKEN_KEY` whenever you restore a backup,** which signs everyone out. A restore signs nobody out by itself. Sessions that have ended since the backup would work again, even one that was ended because it was stolen, and so would tokens that have been spent since. **A restore also takes locks back to the backup's,** whatever the key, so repeat each lock and unlock that was made since.
 
 ## Using it
 
@@ -43,11 +43,12 @@ A history that's far over the limit, as after you lower it, makes that person's 
 
 | Route | Bearer token | Reply |
 |-|-|-|
-| `POST /sessions` | `APP_TOKEN` | 201 and a grant. The body has `user` and `device`, of 1 to 256 bytes each |
+| `POST /sessions` | `APP_TOKEN` | 201 and a grant. The body has `user` and `device`, of 1 to 256 bytes each. A user who is locked gets 403 `account_locked` |
 | `POST /renew` | renewal | A grant, whose two tokens replace the device's old ones |
 | `GET /session` | access | `session_id` and `user`. This is how your application learns who a device is |
 | `GET /sessions` | access | The person's `active` sessions, and their `ended` ones, latest first and 50 to a page. Pass `next` as `?from=` until it's null |
 | `DELETE /sessions/:id` | access | 204, or 404 unless the session is this person's |
+| `POST /sessions/end-others` | access | `{"ended": N}`, after it revokes the person's other active sessions |
 
 A grant has `session_id`, `user`, `renewal_token`, `renew_before`, `access_token`, `access_expires_at` and `expires_at`, which is the end of the lifetime. An access token works for 15 minutes, or until the next renewal. If a renewal gets no reply or a 5xx, send it again at once.
 
@@ -61,8 +62,25 @@ A listed session has `id`, `device`, `is_current`, `started_at`, `renewed_at`, `
 | `idle`, `lifetime_over` | It reached `IDLE_LIMIT` or `LIFETIME` |
 | `device_limit` | A new device needed its place, and it was the one renewed longest ago |
 | `out_of_step` | Its token was newer than the service's data, as after a restore from a backup |
+| `password_changed`, `ended_by_support` | Your application ended it, and gave this reason |
+| `account_locked` | Your application locked the account |
 
 A 401 may also say `access_expired`, which calls for a renewal, or `unknown_session` or `wrong_kind_of_token`. A token that this service didn't sign gets a plain 401.
+
+## Taking an account back
+These routes take `APP_TOKEN`, and each `POST` has a JSON body.
+
+| Route | Input | Reply |
+|-|-|-|
+| `GET /account` | `?user=`, percent-encoded, and `from` | The person's list, paged as they see it, with no current session. It also has `locked_at`, a time or null |
+| `POST /account/end` | `user`, `session_id` | 204, after it ends that session as `ended_by_support`, or 404 unless the session is this person's |
+| `POST /account/end-all` | `user`, `reason`, and optionally `keep` | `{"ended": N}`, after it ends their active sessions, except the one whose id is `keep`. The reason is `password_changed` or `ended_by_support` |
+| `POST /account/lock` | `user` | `{"ended": N}`, after it ends their active sessions as `account_locked`. They can't sign in until they're unlocked. Locking again keeps the first `locked_at` |
+| `POST /account/unlock` | `user` | 204, locked or not. It revives no session |
+
+**Stop accepting the old password before you call end-all,** since a sign-in that comes after it works. A `keep` that isn't one of the person's active sessions keeps nothing, and the rest still end.
+
+Anyone can be locked, even before their first sign-in, and only an unlock lifts it. `N` leaves out sessions that were over already, which keep their own reason and time. All of a call is saved or none of it, so after a 5xx, send it again. These routes and end-others forget no history, and ignore `idempotency-key`.
 
 ## What's proved
 The proofs assume that the library's store, router and signatures work. They cover the calls that return, and don't rule out a panic, which fails one request.
@@ -83,8 +101,14 @@ The proofs assume that the library's store, router and signatures work. They cov
 - A session that runs out has the reason and the time of the deadline that came first, however late that's noticed.
 - Each entry of a list is a true account of one of the person's own sessions, and every page has all of their active ones.
 
+**Taking an account back** (src/takeback.stet, src/account.stet, src/replies.stet, src/harms.stet)
+- Signing out everywhere, locking and ending the others each end exactly the person's active sessions, apart from one that's kept, at one moment and for the given reason. The count is of just those. One that was over keeps its own ending, none is forgotten, and the kept one and everyone else's don't change.
+- A session that isn't kept then refuses both of its tokens, even if the clock is set back or the account is unlocked.
+- Locking again keeps the first time. Locking and unlocking touch nobody else's lock, and unlocking touches no session.
+- Each of the application's four writes succeeds only after the store has confirmed a change, and that change is for the person who was named.
+
 **Privacy** (src/privacy.stet)
-- What a device is told of who it is, its list with its order and cursor, the decision on its renewal, and the result of ending a session are the same whatever sessions other people have. That includes refusals. It says nothing of how long a reply takes, or of a disk that others have filled.
+- What a device is told of who it is, its list with its order and cursor, the decision on its renewal, and the result of ending one session or all the others are the same whatever sessions other people have, and whoever is locked. That includes refusals. It says nothing of how long a reply takes, or of a disk that others have filled.
 
 **Every route and job,** including one that's added later (src/rules.stet)
 - A session's owner, device, start and lifetime never change, and a spent token is never current again.
@@ -94,6 +118,7 @@ The proofs assume that the library's store, router and signatures work. They cov
 - A change that ends a chain for reuse touches no other session.
 - An ended session never changes. No session is deleted until 365 days after it ends, except by its owner's sign-in or while one is being finished. Even then it's over, or is making way at the cap.
 - A sign-in leaves at most `MAX_HISTORY` saved endings, or else marks the history for a job to finish. Only that person's sign-in sets the mark, and it stays until they're within the limit. This goes by the store's count of their endings, and it's only tested that the count is right.
+- A lock leaves the person no active session, and no session is added for them while it lasts. Its time is true and never moves. No session is ended as `account_locked` without a lock.
 
 These are about changes, so they say nothing of rows that were saved before a rule was added.
 
@@ -103,17 +128,19 @@ These are about changes, so they say nothing of rows that were saved before a ru
 - Only signing in and renewing can sign a token.
 
 ## What's checked at run time
-- Each change is checked for who made it. Only the application can start a session or end one as `device_limit`. Only a session's own tokens can renew it, or end it as `signed_out`, `token_reused` or `out_of_step`. Only another active session of the same person can end it as `revoked`. This isn't proved for a route that's added later. The check knows which session a token is for, but not its kind or whether it's stale, which is left to each route.
+- Each change is checked for who made it. Only the application can lock, unlock, start a session, or end one as `device_limit`, `password_changed`, `ended_by_support` or `account_locked`. Only a session's own tokens can renew it, or end it as `signed_out`, `token_reused` or `out_of_step`. Only another active session of the same person can end it as `revoked`. This isn't proved for a route that's added later. The check knows which session a token is for, but not its kind or whether it's stale, which is left to each route.
 - Each session that's forgotten early is checked to have `MAX_HISTORY` of its owner's endings left ahead of it.
 - The proved rules on every route and job are also checked on each change. A change that breaks any rule saves nothing, and gets 500.
 - Each list checks that the store gave no ended session twice, which the proof of privacy relies on.
 
 ## What's only tested
 - HTTP and JSON: which handler and kind of token each route has, reading the bearer token, and turning a decision into a status and a body. So it's tested that a retry's reply is the same byte for byte, and that an outsider is sent the same bytes whether or not someone else has signed in.
+- That a locked person's sign-in gets 403, that nothing but `/account/unlock` lifts a lock, and that `GET /account` shows the named person's list and lock.
+- That an account can be taken back when memory is full. test/full_memory.py tries that with 1,000 devices in 48 MB.
 - That a forged signature fails its check, and that no token is saved or logged.
 - Reading the settings, their defaults, and refusing a short secret.
 - That each handler gives its decision the store's own state, and not a copy, and that a request which changes nothing writes nothing.
 - The order of a list, and that following the cursors shows each ended session once.
 - That the background job runs when a session is due. What it then does is proved.
 - That the job gets to the end of a long history, even after a crash, and that the sign-in waits for it.
-- Calls at the same time, crashes, power failures and a full disk, in simulation. Generated histories are compared with a plain model, and test/real_server.py runs the built program on its largest account. The scripts in slow/ are run by hand. They sign in over 100,000 people, and one person 100,000 times in 48 MB.
+- Calls at the same time, crashes, power failures and a full disk, in simulation. Generated histories are compared with a plain model, and test/real_server.py runs the built program on its largest account, and races a lock against sign-ins and renewals. The scripts in slow/ are run by hand. They sign in over 100,000 people, and one person 100,000 times in 48 MB.
