@@ -1,7 +1,8 @@
 # Notes
 
 ## Open questions
-- Is it right that a small server with a high `MAX_DEVICES` now refuses sign-ins sooner? Ending all of a large account at once needs more memory than a full server gives one request. So that it always works, a server with under 1 MB of `STET_MEMORY` for each of `MAX_DEVICES` keeps some free, as README.md says. That's nearly half of the sessions at 48 MB with 1000 devices, and nothing with the default of 10.
+- Should a retry move a session? The ticket says that a location replaces the old one whenever a device sends it, but rule 1 says that a retry changes nothing. The rule is kept, so a retry gets the same replacement and its location is ignored. Otherwise whoever had copied a token could rewrite the location without spending it.
+- Should a spent token with a bad body get 400? The ticket says that a bad body does, but rules 1 and 2 say that a spent token is either forgiven or ends its chain. The rules are kept, so the token is judged first, and only one that would have been replaced gets the 400. Otherwise a device with too long a location would never give away the thief who had copied its token.
 
 ## Rules that must always hold
 1. Each of my renewal tokens is replaced once. If I retry the latest one within the grace period, I get exactly the same replacement, and nothing changes.
@@ -17,6 +18,8 @@
 11. While my account is locked, I have no active session and can get none, whatever sign-ins and renewals raced with the lock.
 12. Once signing me out everywhere has succeeded, no earlier token of mine works, except those of the one session kept. Nobody else's sessions change.
 13. Only the application can lock or unlock me, or end my session as `password_changed`, `ended_by_support` or `account_locked`.
+14. A location in my list is one that was sent for that very session, and it outlasts a restart.
+15. Nobody but me and the application can learn where my devices are.
 
 ## Other rules
 - The application checks passwords, and can start a session for any user that it names who isn't locked.
@@ -25,6 +28,7 @@
 - A limit is reached at its very moment: a retry exactly 30 s after the renewal is late. If both deadlines fall together, the reason is `lifetime_over`.
 - A copy that's presented within the grace period can't be told from a retry, and gets the same replacement.
 - A stale access token is refused, but ends nothing. Nor does a token that's sent to the wrong route.
+- A renewal that's refused leaves the location as it was, even if it ends the chain. Nothing clears a location.
 - Each sign-in is a new session, even under a device name that's in use. User names are compared byte for byte.
 - Active sessions are listed by their last renewal, latest first. Endings at the same moment are ordered by id. A `from` that doesn't begin as a cursor does gets the first page.
 - Ending a session that's already over gets 204, and keeps its first reason.
@@ -40,4 +44,5 @@
 - A `POST /sessions` that repeats an `idempotency-key` within a day gets 409, since replies with tokens aren't stored. It does so even if the person has been locked since. A sign-in that got 403 doesn't use up its key. There's no limit on how many keys the application uses. The other routes ignore that header.
 - If an ending can't be saved, as on a full disk, the request gets a 5xx and no tokens, and the session may go on. A request that changes nothing, such as a retry, needs no room.
 - A lock takes memory of its own. Once sign-ins get 507 it comes out of a small reserve, and if that's used up too, a lock may get 507. Signing the person out everywhere still works then.
+- When memory is too full for sign-ins, a renewal whose location would take more of it goes through without that location, and its reply doesn't say so. A full disk never drops a location, but fails the renewal.
 - Wrong guesses at `APP_TOKEN` aren't slowed.
