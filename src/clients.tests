@@ -18,6 +18,11 @@ pub fn sign_in(user: Str, device: Str = "phone") -> Reply {
     .post("/sessions", json.object().put("user", user).put("device", device).finish())
 }
 
+pub fn sign_in_at(user: Str, device: Str, location: Str) -> Reply {
+  body = json.object().put("user", user).put("device", device).put("location", location)
+  bearing(app_token).post("/sessions", body.finish())
+}
+
 // Presents the renewal token that came in an earlier reply.
 pub fn renew(grant: Reply) -> Reply { bearing(grant.text_at("renewal_token")).post("/renew", "") }
 

@@ -6,6 +6,7 @@ import ./state { State, place }
 pub data Entry {
   id: Text,
   device: Text,
+  location: Text?,
   is_current: Bool,  // whether it's the session that asked
   started_at: Moment,
   renewed_at: Moment,
@@ -26,6 +27,7 @@ spec fn Entry.describes(self, state: State, user: Str, current_id: Str?, now: Mo
   state.sessions.row(@id) is some(session)
     and session.user == user
     and @device == session.device
+    and @location == session.location
     and @is_current == (@id == current_id)
     and @started_at == session.started_at
     and @renewed_at == session.renewed_at
@@ -104,6 +106,7 @@ fn entry(id: Str, session: Session, current_id: Str?, now: Moment) -> Entry {
   Entry {
     id,
     device: session.device,
+    location: session.location,
     is_current: id == current_id,
     started_at: session.started_at,
     renewed_at: session.renewed_at,

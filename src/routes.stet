@@ -12,7 +12,7 @@ import ./headroom
 import ./listing { Listing }
 import ./policy { Policy }
 import ./replies { Ended, Identity }
-import ./session { DeviceName, Position, Renewal, Session, User }
+import ./session { DeviceName, Location, Position, Renewal, Session, User }
 import ./state { State, database }
 import ./tokens { Purpose, Signer, Token }
 
@@ -83,11 +83,13 @@ fn grant(signed: Signed, session: Session) -> Grant {
   }
 }
 
-data NewSession is Json { user: User, device: DeviceName }
+data NewSession is Json { user: User, device: DeviceName, location: Location? }
 
 fn start(app: Application, request: Request, new: NewSession) -> Response {
-  // The session is for the user and the device that the application named.
-  claim before State.start(_, _, user, device, _, _) { user == new.user and device == new.device }
+  // The session is for the user, the device and the location that the application named.
+  claim before State.start(_, _, user, device, _, _, location) {
+    user == new.user and device == new.device and location == new.location
+  }
 
   // Its grant has that session's first tokens.
   claim before grant(signed, session) {
@@ -102,7 +104,7 @@ fn start(app: Application, request: Request, new: NewSession) -> Response {
   response = database.write(request, app.by, (state, tx) => {
     if state.locks.has(new.user) { fail callers.account_locked() }
     stored = state.sessions.size()
-    session = state.start(id, new.user, new.device, tx.now, policy())
+    session = state.start(id, new.user, new.device, tx.now, policy(), new.location)
     if is_full and state.sessions.size() > stored {
       fail error.new(507, "the memory that's left is kept for ending sessions", code: "memory")
     }

@@ -9,6 +9,9 @@ pub type User = Text where 1 <= it.size <= 256
 // What a person recognizes a device by, such as "Firefox on Linux". Two devices may share one.
 pub type DeviceName = Text where 1 <= it.size <= 256
 
+// Where a device is said to be, such as "Lyon, France". Nothing checks that it's true.
+pub type Location = Text where 1 <= it.size <= 64
+
 // A token's place in its chain. The first is 0, and each replacement is one further on.
 pub type Position = Int where it >= 0
 
@@ -35,6 +38,7 @@ pub type Session {
   pub readonly idle_at: Moment,     // when it ends unless it's renewed
   pub readonly expires_at: Moment,  // when it ends regardless
   pub readonly ending: Ending?,     // This lags behind the deadlines, so ask `ending_by`.
+  pub readonly location: Location? = none,
 }
 
 pub Session is store.Row
@@ -44,6 +48,7 @@ pub fn Session.new(
   take device: DeviceName,
   now: Moment,
   policy: Policy,
+  take location: Location? = none,
 ) -> Session {
   // A new session's deadlines are the operator's limits, counted from now.
   claim result.expires_at == now + policy.lifetime and result.idle_at == now + policy.idle_limit
@@ -57,6 +62,7 @@ pub fn Session.new(
     idle_at: now + policy.idle_limit,
     expires_at: now + policy.lifetime,
     ending: none,
+    location,
   }
 }
 

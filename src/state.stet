@@ -5,7 +5,7 @@ import settings
 import server/saved_state { Tx }
 import server/store
 import ./policy { DeviceCap, HistoryCap, Policy, history_period }
-import ./session { DeviceName, Position, Reason, Renewal, Session, User }
+import ./session { DeviceName, Location, Position, Reason, Renewal, Session, User }
 
 pub type State {
   // by id
@@ -125,10 +125,11 @@ pub fn State.start(
   device: DeviceName,
   now: Moment,
   policy: Policy,
+  location: Location? = none,
 ) -> Session {
   // The new session is saved, is active and is this person's, and it replaces no other.
   claim (old @sessions).row(id) is none and @sessions.row(id) == result
-  claim result.user == user and result.device == device
+  claim result.user == user and result.device == device and result.location == location
   claim result.is_new(now, policy)
   claim if now < now + 1s { result.is_active(now) }  // Time stops in the year 20237.
 
@@ -201,7 +202,7 @@ pub fn State.start(
   spec kept = @unended(user)
   prove kept.size() == min((old self).active_count(user, now), policy.max_devices - 1)
 
-  session = Session(user, device, now, policy)
+  session = Session(user, device, now, policy, location)
   @sessions.insert(id, session)
 
   // If the job is already at it, a burst of sign-ins each just make up for the row that they add.
