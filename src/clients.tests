@@ -24,7 +24,13 @@ pub fn sign_in_at(user: Str, device: Str, location: Str) -> Reply {
 }
 
 // Presents the renewal token that came in an earlier reply.
-pub fn renew(grant: Reply) -> Reply { bearing(grant.text_at("renewal_token")).post("/renew", "") }
+pub fn renew(grant: Reply, body: Str = "") -> Reply {
+  bearing(grant.text_at("renewal_token")).post("/renew", body)
+}
+
+pub fn renew_at(grant: Reply, location: Str) -> Reply {
+  renew(grant, json.object().put("location", location).finish())
+}
 
 // Returns the code of a reply that has to be a 401.
 pub fn refusal(reply: Reply) -> Text {

@@ -2,14 +2,15 @@
 // function plays a few requests in a row, and uses none of the spec functions that the other claims
 // share. Nothing calls them.
 import ./policy { Policy }
-import ./session { Position, Reason, User }
+import ./session { Location, Position, Reason, User }
 import ./state { State }
 
-// One use of a renewal token. The clock and the settings may be anything at each use.
-pub data Use { position: Position, at: Moment, policy: Policy }
+// One use of a renewal token. The clock, settings and location may be anything at each use.
+pub data Use { position: Position, at: Moment, policy: Policy, location: Location? }
 
 fn is_let_in(edit state: State, id: Str, use: Use) -> Bool {
-  state.renew(id, use.position, use.at, use.policy) is some((:replaced | :repeated, _))
+  state.renew(id, use.position, use.at, use.policy, use.location)
+    is some((:replaced | :repeated, _))
 }
 
 // A device whose reply was lost gets the same session back, and so the same grant.
@@ -18,13 +19,15 @@ pub fn a_lost_reply_costs_nothing(
   id: Str,
   first: Use,
   retry_at: Moment,
+  retry_from: Location?,
 ) -> Bool {
   claim result
 
-  some((:replaced, sent)) = state.renew(id, first.position, first.at, first.policy) else return true
+  some((:replaced, sent)) =
+    state.renew(id, first.position, first.at, first.policy, first.location) else return true
   is_prompt = first.at <= retry_at and retry_at - first.at < first.policy.grace
   if not is_prompt or retry_at >= sent.deadline() { return true }
-  state.renew(id, first.position, retry_at, first.policy) is some((:repeated, resent))
+  state.renew(id, first.position, retry_at, first.policy, retry_from) is some((:repeated, resent))
     and resent == sent
 }
 
@@ -33,7 +36,7 @@ pub fn keeping_up_is_enough(edit state: State, id: Str, first: Use, next: Use) -
   claim result
 
   some((:replaced | :repeated, sent)) =
-    state.renew(id, first.position, first.at, first.policy) else return true
+    state.renew(id, first.position, first.at, first.policy, first.location) else return true
   if next.position - 1 != first.position or next.at >= sent.deadline() { return true }
   is_let_in(edit state, id, next)
 }

@@ -1,7 +1,11 @@
 // Where each device was last, on the real server with a simulated network, disk and clock.
 import json
-import server/scenarios { Reply, kill, start, stored_rows }
-import ./clients { account_of, app_token, bearing, secrets, sign_in, sign_in_at, using }
+import tasks
+import server/scenarios { Reply, kill, power_loss, start, stored_rows, wait }
+import ./clients {
+  account_of, app_token, bearing, lock_account, refusal, renew, renew_at, secrets, sign_in,
+  sign_in_at, using,
+}
 import ./main
 
 with scenarios
@@ -12,6 +16,20 @@ const longest: Text = "é".repeat(32)
 
 // These are in JSON.
 const bad_locations: List<Text> = [`"` + longest + `x"`, `""`, "7", "true", `["Oslo"]`]
+
+fn bad_bodies() -> List<Text> {
+  others: List<Text> = [
+    "junk",
+    " ",
+    "null",
+    "[]",
+    `"Oslo"`,
+    `{"place": "Oslo"}`,
+    `{"location": "Oslo", "place": 1}`,
+  ]
+
+  bad_locations.map(bad => `{"location":` + bad + "}") + others
+}
 
 // Returns each device in one section of a page, with its location in JSON, as in
 // `a "Lyon", b null`.
@@ -56,5 +74,118 @@ test "a sign-in with a bad location adds no session" {
   with_server(() => {
     for bad in bad_locations { expect sign_in_with_json("a", bad).status() == 400 }
     expect stored_rows("sessions").is_empty()
+  })
+}
+
+test "a renewal's location replaces the old one, and one without keeps it" {
+  with_server(() => {
+    var a = sign_in_at("ann", "a", "Lyon")
+    _ = sign_in_at("ann", "b", "Oslo")
+    before = account_of("ann")
+    a = renew_at(a, "Zürich")
+    after = using(a).get("/sessions")
+    expect places(after) == `a "Zürich", b "Oslo"` and not a.contains("location")
+    for field in ["device", "started_at", "expires_at"] {
+      expect after.text_at("active.0.{field}") == before.text_at("active.1.{field}")
+    }
+
+    for body in ["", "\{}", `{"location": null}`] {
+      a = renew(a, body)
+      expect a.status() == 200 and places(using(a).get("/sessions")) == `a "Zürich", b "Oslo"`
+    }
+
+    kill()
+    start([])
+    expect places(using(a).get("/sessions")) == `a "Zürich", b "Oslo"`
+  })
+}
+
+test "a renewal with a bad body spends no token" {
+  with_server(() => {
+    a = sign_in_at("ann", "a", longest)
+    before = using(a).get("/sessions")
+    for body in bad_bodies() {
+      expect renew(a, body).status() == 400 and using(a).get("/sessions").body == before.body
+    }
+
+    wait(1m)  // so that this can't pass as a retry
+    expect places(using(renew_at(a, "Oslo")).get("/sessions")) == `a "Oslo"`
+  })
+}
+
+test "a location has no say in which device makes way, and stays once its session ends" {
+  scenarios.run(main.main, settings: secrets + ["MAX_DEVICES=2"], () => {
+    (a, b) = (sign_in_at("ann", "a", "Lyon"), sign_in_at("ann", "b", "Oslo"))
+    expect renew_at(a, "Rome").status() == 200
+    c = sign_in_at("ann", "c", "Oslo")
+    expect refusal(renew_at(b, "Bern")) == "device_limit"
+    page = using(c).get("/sessions")
+    expect places(page, "ended") == `b "Oslo"` and page.text_at("ended.0.reason") == "device_limit"
+
+    // The two that end together are in the order of their ids.
+    expect lock_account("ann").int_at("ended") == 2
+    locked = account_of("ann")
+    expect places(locked, "ended") is `a "Rome", c "Oslo", b "Oslo"`
+      | `c "Oslo", a "Rome", b "Oslo"`
+    expect [0, 1].all(i => locked.text_at("ended.{i}.reason") == "account_locked")
+  })
+}
+
+test "a device doesn't move someone else's that has the same name" {
+  with_server(() => {
+    (ann, bob) = (sign_in_at("ann", "phone", "Lyon"), sign_in_at("bob", "phone", "Lyon"))
+    before = using(ann).get("/sessions")
+    expect places(using(renew_at(bob, "Oslo")).get("/sessions")) == `phone "Oslo"`
+    expect using(ann).get("/sessions").body == before.body
+  })
+}
+
+test "a retry gets the same replacement and changes nothing, whatever its body" {
+  with_server(() => {
+    first = sign_in("ann", "a")
+    second = renew(first, each("", `{"location": "Lyon"}`))
+    before = account_of("ann")
+    expect renew_at(first, "Oslo").body == second.body
+    for body in bad_bodies() { expect renew(first, body).body == second.body }
+    expect account_of("ann").body == before.body
+  })
+}
+
+test "a copied token ends its chain and doesn't move it, whatever its body" {
+  with_server(() => {
+    first = sign_in_at("ann", "a", "Lyon")
+    second = renew_at(first, "Rome")
+    wait(1m)
+    body = each(`{"location": "Oslo"}`, `{"location": ""}`, "junk")
+    expect refusal(renew(first, body)) == "token_reused"
+    expect refusal(renew(second, body)) == "token_reused"
+    expect places(account_of("ann"), "ended") == `a "Rome"`
+  })
+}
+
+test "devices that renew at the same time each get their own location" {
+  with_server(() => {
+    (a, b) = (sign_in("ann", "a"), sign_in("ann", "b"))
+    (lyon, rome, oslo) = simulate(only: [], () => {
+      tasks.all(() => renew_at(a, "Lyon"), () => renew_at(a, "Rome"), () => renew_at(b, "Oslo"))
+    })
+
+    expect lyon.status() == 200 and rome.body == lyon.body
+    expect renew(oslo).status() == 200
+    expect places(account_of("ann")) is `b "Oslo", a "Lyon"` | `b "Oslo", a "Rome"`
+  })
+}
+
+test "whatever fails, a location is saved exactly when its renewal is" {
+  set_time_limit(120s)
+  with_server(() => {
+    a = sign_in_at("ann", "a", "Lyon")
+    reply = simulate(() => renew_at(a, "Zürich"))
+    power_loss()
+    start([])
+    page = account_of("ann")
+    was_saved = page.text_at("active.0.renewed_at") != page.text_at("active.0.started_at")
+    expect places(page) == if was_saved { `a "Zürich"` } else { `a "Lyon"` }
+    if reply.end is :status(200) { expect was_saved }
   })
 }

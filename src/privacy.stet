@@ -6,7 +6,7 @@ import ./callers { Device }
 import ./listing
 import ./policy { Policy }
 import ./replies
-import ./session { Position, Session }
+import ./session { Location, Position, Session }
 import ./state { State, place_of, places_differ }
 
 // Whether the user has exactly the same sessions in both.
@@ -113,12 +113,13 @@ pub fn renew_tells_nothing(
   presented: Position,
   now: Moment,
   policy: Policy,
+  location: Location?,
 ) -> ProofOnly<Bool> fails nothing {
   proved require look_alike(a, b, id)
   claim result
 
-  in_a = a.renew(id, presented, now, policy)
-  in_b = b.renew(id, presented, now, policy)
+  in_a = a.renew(id, presented, now, policy, location)
+  in_b = b.renew(id, presented, now, policy, location)
   proof_only(identical(in_a, in_b) and look_alike(a, b, id))
 }
 

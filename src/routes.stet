@@ -128,11 +128,26 @@ fn wait_until_trimmed(user: Str) {
   }
 }
 
+data Whereabouts is Json { location: Location? }
+
+// What came with a renewal token.
+type RenewalBody = valid(Location?) | invalid(error.Error)
+
+fn read_body(raw: http.Body, parsed: http.Later<Whereabouts>) -> RenewalBody {
+  if raw.bytes.is_empty() { return :valid(none) }
+  whereabouts = parsed.read() catch problem { return :invalid(problem) }
+  :valid(whereabouts.location)
+}
+
+fn RenewalBody.location(self) -> Location? {
+  if self is :valid(location) { location } else { none }
+}
+
 // This isn't a `database.write`, which would discard the ending along with the refusal, and would
 // let an idempotency key answer for a spent token.
-fn renew(caller: Renewer) -> Grant {
+fn renew(caller: Renewer, raw: http.Body, parsed: http.Later<Whereabouts>) -> Grant {
   // The decision is about the token that was presented.
-  claim before State.renew(_, id, position, _, _) {
+  claim before State.renew(_, id, position, _, _, _) {
     id == caller.token.session_id and position == caller.token.position
   }
 
@@ -144,7 +159,7 @@ fn renew(caller: Renewer) -> Grant {
 
   // The grant is made from the saved session alone, so a retry's has the same times.
   claim if succeeds {
-    any State.renew(_, _, _, _, _) returned answer {
+    any State.renew(_, _, _, _, _, _) returned answer {
       answer is some((:replaced | :repeated, saved)) and grant(session: saved) returned result
     }
   }
@@ -161,14 +176,19 @@ fn renew(caller: Renewer) -> Grant {
   }
 
   presented = caller.token
+  body = read_body(raw, parsed)
   replacement = sign(presented.session_id, presented.position + 1)
   answer = database.change(caller.by, (state, tx) => {
     // It goes by the change's own time, and the operator's settings.
-    claim before State.renew(_, _, _, now, limits) {
+    claim before State.renew(_, _, _, now, limits, _) {
       now == old tx.now and policy() returned limits
     }
 
-    renewed = state.renew(presented.session_id, presented.position, tx.now, policy())
+    renewed =
+      state.renew(presented.session_id, presented.position, tx.now, policy(), body.location())
+
+    // A bad body undoes a renewal, but a spent token is forgiven or caught whatever comes with it.
+    if renewed is some((:replaced, _)) and body is :invalid(problem) { fail problem }
     if renewed is some((:refused(_), _)) { tx.allow_when_full() }
     renewed
   })

@@ -138,14 +138,32 @@ pub spec fn Session.answer_to(self, presented: Position, now: Moment, grace: Dur
   if presented == @position - 1 and is_prompt { :repeated } else { :refused(:token_reused) }
 }
 
-// Whether this is `was` after one renewal, which changes these three fields and no others.
-pub spec fn Session.is_renewal_of(self, was: Session, now: Moment, idle_limit: Duration) -> Bool {
+// Whether this is `was` after one renewal, which changes these four fields and no others.
+pub spec fn Session.is_renewal_of(
+  self,
+  was: Session,
+  now: Moment,
+  idle_limit: Duration,
+  sent: Location?,
+) -> Bool {
   @position == was.position + 1
-    and self == Session { ..was, position: @position, renewed_at: now, idle_at: now + idle_limit }
+    and self == Session {
+      ..was,
+      position: @position,
+      renewed_at: now,
+      idle_at: now + idle_limit,
+      location: sent else was.location,
+    }
 }
 
-// Answers a device that presents the renewal token at this position.
-pub fn Session.renew(edit self, presented: Position, now: Moment, policy: Policy) -> Renewal {
+// Answers a device that presents the renewal token at this position, and may say where it is.
+pub fn Session.renew(
+  edit self,
+  presented: Position,
+  now: Moment,
+  policy: Policy,
+  location: Location? = none,
+) -> Renewal {
   // Only the current token of an active session is replaced.
   claim (result is :replaced) == ((old self).is_active(now) and presented == old @position)
 
@@ -166,6 +184,9 @@ pub fn Session.renew(edit self, presented: Position, now: Moment, policy: Policy
   claim if result is :replaced { @renewed_at == now and @idle_at == now + policy.idle_limit }
   claim @expires_at == old @expires_at
 
+  // A location that's sent replaces the old one only along with the token.
+  claim @location == if result is :replaced { location else old @location } else { old @location }
+
   // Any other spent token is taken for a copy.
   claim if (old self).is_active(now) and presented < old @position and result is not :repeated {
     result == :refused(:token_reused)
@@ -181,6 +202,7 @@ pub fn Session.renew(edit self, presented: Position, now: Moment, policy: Policy
     @position += 1
     @renewed_at = now
     @idle_at = now + policy.idle_limit
+    if location is not none { @location = location }
     return :replaced
   }
 

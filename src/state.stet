@@ -406,6 +406,7 @@ pub fn State.renew(
   presented: Position,
   now: Moment,
   policy: Policy,
+  location: Location? = none,
 ) -> (Renewal, Session)? {
   // Nobody is let in to a session that's over, and what they're told is what is saved.
   claim (result is none) == ((old @sessions).row(id) is none)
@@ -422,7 +423,7 @@ pub fn State.renew(
   // and a refusal ends the session unless it was over already.
   claim if (old @sessions).row(id) is some(was) and result is some((renewal, session)) {
     renewal == was.answer_to(presented, now, policy.grace) and match renewal {
-      :replaced => session.is_renewal_of(was, now, policy.idle_limit)
+      :replaced => session.is_renewal_of(was, now, policy.idle_limit, location)
       :repeated => session == was
       :refused(reason) => session == was.ended(reason, now)
     }
@@ -432,7 +433,7 @@ pub fn State.renew(
   claim @sessions.differs_only_at(old @sessions, id)
 
   var session = try @sessions.get(id)
-  renewal = session.renew(presented, now, policy)
+  renewal = session.renew(presented, now, policy, location)
   @save(id, session)
   (renewal, session)
 }
