@@ -21,6 +21,12 @@ pub fn is_reached(max_devices: DeviceCap) -> Bool {
   bytes > 0 and serving.lasts_past(75, pages: bytes / 4_096)
 }
 
+// Whether sign-ins are being refused, for the headroom or at the mark itself. The store would still
+// let a row grow by a few bytes at a time, until its own reserve was gone.
+pub fn is_memory_low(max_devices: DeviceCap) -> Bool {
+  is_reached(max_devices) or serving.lasts_past(75, pages: 0)
+}
+
 test "only a server with under 1 MB for each device keeps room, and never over a third" {
   expect size(10 << 20, 10) == 0 and size(1_000 << 20, 1_000) == 0
   expect size(48 << 20, 64) == 6 << 20 and size(48 << 20, 1_000) == 16 << 20

@@ -1,7 +1,8 @@
 // Where each device was last, on the real server with a simulated network, disk and clock.
 import json
+import runtime
 import tasks
-import server/scenarios { Reply, kill, power_loss, start, stored_rows, wait }
+import server/scenarios { Reply, kill, power_loss, set_disk_fault, start, stored_rows, wait }
 import ./clients {
   account_of, app_token, bearing, lock_account, refusal, renew, renew_at, secrets, sign_in,
   sign_in_at, using,
@@ -187,5 +188,41 @@ test "whatever fails, a location is saved exactly when its renewal is" {
     was_saved = page.text_at("active.0.renewed_at") != page.text_at("active.0.started_at")
     expect places(page) == if was_saved { `a "Zürich"` } else { `a "Lyon"` }
     if reply.end is :status(200) { expect was_saved }
+  })
+}
+
+// test/full_memory.py does this with real memory.
+test "a renewal works when memory is too full for sign-ins" {
+  with_server(() => {
+    var a = sign_in("ann", "a"), b = sign_in_at("ann", "b", "Lyon")
+    runtime.simulate_memory_shortage(true)
+    expect sign_in("bob").status() == 507
+    expect renew(a, "junk").status() == 400
+    a = renew_at(a, each(copy longest, "x"))
+    b = renew_at(b, "Oslo")  // This takes no more room than the old one.
+    expect places(using(a).get("/sessions")) == `b "Oslo", a null`
+
+    runtime.simulate_memory_shortage(false)
+    expect places(using(renew_at(a, "Rome")).get("/sessions")) == `a "Rome", b "Oslo"`
+  })
+}
+
+test "a renewal works if memory fills up while it's on its way" {
+  delay = 1ms * each(0..12)
+  with_server(() => {
+    a = sign_in("ann", "a")
+    set_disk_fault(:slow(50ms))
+    (_, reply, _) = simulate(only: [], () => {
+      tasks.all(
+        () => sign_in("bob"),
+        () => renew_at(a, longest),
+        () => {
+          _ = tasks.sleep(delay)
+          runtime.simulate_memory_shortage(true)
+        },
+      )
+    })
+
+    expect using(reply).get("/session").status() == 200
   })
 }

@@ -143,8 +143,6 @@ fn RenewalBody.location(self) -> Location? {
   if self is :valid(location) { location } else { none }
 }
 
-// This isn't a `database.write`, which would discard the ending along with the refusal, and would
-// let an idempotency key answer for a spent token.
 fn renew(caller: Renewer, raw: http.Body, parsed: http.Later<Whereabouts>) -> Grant {
   // The decision is about the token that was presented.
   claim before State.renew(_, id, position, _, _, _) {
@@ -178,20 +176,12 @@ fn renew(caller: Renewer, raw: http.Body, parsed: http.Later<Whereabouts>) -> Gr
   presented = caller.token
   body = read_body(raw, parsed)
   replacement = sign(presented.session_id, presented.position + 1)
-  answer = database.change(caller.by, (state, tx) => {
-    // It goes by the change's own time, and the operator's settings.
-    claim before State.renew(_, _, _, now, limits, _) {
-      now == old tx.now and policy() returned limits
-    }
-
-    renewed =
-      state.renew(presented.session_id, presented.position, tx.now, policy(), body.location())
-
-    // A bad body undoes a renewal, but a spent token is forgiven or caught whatever comes with it.
-    if renewed is some((:replaced, _)) and body is :invalid(problem) { fail problem }
-    if renewed is some((:refused(_), _)) { tx.allow_when_full() }
-    renewed
-  })
+  is_low = body.location() is not none and headroom.is_memory_low(policy().max_devices)
+  answer = save_renewal(caller, body, may_grow: not is_low) catch e {
+    // Memory may have filled up since, and the device is still owed its tokens.
+    if e.cause is not :no_memory or not e.had_no_effect() { fail e }
+    save_renewal(caller, body, may_grow: false)
+  }
 
   (renewal, session) = answer else fail callers.unknown_session()
   match renewal {
@@ -199,6 +189,31 @@ fn renew(caller: Renewer, raw: http.Body, parsed: http.Later<Whereabouts>) -> Gr
     :refused(reason) => fail callers.session_ended(reason)
   }
 }
+
+// Unless the row may grow, a location that's longer than the old one is left out.
+//
+// This isn't a `database.write`, which would discard the ending along with the refusal, and would
+// let an idempotency key answer for a spent token.
+fn save_renewal(caller: Renewer, body: RenewalBody, may_grow: Bool) -> (Renewal, Session)? {
+  (id, location) = (caller.token.session_id, body.location())
+  database.change(caller.by, (state, tx) => {
+    // It goes by the change's own time, and the operator's settings.
+    claim before State.renew(_, _, _, now, limits, _) {
+      now == old tx.now and policy() returned limits
+    }
+
+    fits = may_grow or size_of(location) <= size_of(state.sessions.get(id)?.location)
+    renewed =
+      state.renew(id, caller.token.position, tx.now, policy(), if fits { location } else { none })
+
+    // A bad body undoes a renewal, but a spent token is forgiven or caught whatever comes with it.
+    if renewed is some((:replaced, _)) and body is :invalid(problem) { fail problem }
+    if renewed is some((:refused(_), _)) { tx.allow_when_full() }
+    renewed
+  })
+}
+
+fn size_of(location: Location?) -> Int { location?.size else 0 }
 
 fn identify(device: Device, request: Request) -> Identity {
   claim if succeeds { replies.identify returned result }

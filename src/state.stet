@@ -28,12 +28,20 @@ pub data SessionIndexes {
   open: store.Index<Text>,             // those with no saved ending, by user
   history: store.Index<(Text, Text)>,  // the others, by user and by `place`
   due: store.Due,
-  room: store.Index<Text>,  // the open ones again, each under `room_for_ending`
+  room: store.Index<Text>,  // the open ones again, each under the room that it will need
 }
 
 // A full store refuses a change that adds more than a few KB, even with `allow_when_full`. So an
 // open session takes up as much as its ending will add, and ending any number of them adds nothing.
 const room_for_ending: Text = " ".repeat(64)
+
+// A row grows by a byte as its position reaches each of these. It holds that room too, so that a
+// store that's too full for even one more byte still takes a renewal.
+const longer_positions: [Int; 5] = [1 << 6, 1 << 13, 1 << 20, 1 << 27, 1 << 34]
+
+fn room_for_renewals(position: Position) -> Text {
+  " ".repeat(longer_positions.count(it => position < it))
+}
 
 SessionIndexes is store.Indexes<Text, Session> {
   fn add_keys(edit self, id: Text, session: Session) {
@@ -42,7 +50,7 @@ SessionIndexes is store.Indexes<Text, Session> {
       @due.add(ending.at + history_period)
     } else {
       @open.add(session.user)
-      @room.add(room_for_ending)
+      @room.add(room_for_ending + room_for_renewals(session.position))
       @due.add(session.deadline())
     }
   }

@@ -1,5 +1,5 @@
 #!/usr/bin/env python3
-"""Takes back large accounts, on a server whose memory is too full for sign-ins.
+"""Renews and takes back large accounts, on a server whose memory is too full for sign-ins.
 
 With 1,000 devices and no headroom, it takes minutes, so run that by hand:
 PROGRAM=tmp/main PORT=8091 test/full_memory.py 1000M
@@ -19,6 +19,7 @@ from urllib.parse import quote
 APP_TOKEN = secrets.token_hex(32)
 ENV = {**os.environ, "APP_TOKEN": APP_TOKEN, "TOKEN_KEY": secrets.token_hex(32)}
 WORKERS = 16
+LOCATION = "\x01" * 64
 
 
 def call(method, path, token, body=None):
@@ -34,8 +35,8 @@ def longest(name):
     return name.ljust(256, "\x01")  # Each of these takes six bytes in JSON.
 
 
-def sign_in(user):
-    return call("POST", "/sessions", APP_TOKEN, {"user": user, "device": longest("phone")})
+def sign_in(user, location=None):
+    return call("POST", "/sessions", APP_TOKEN, {"user": user, "device": longest("phone"), "location": location})
 
 
 def act(action, user, **fields):
@@ -54,13 +55,29 @@ def fill_memory(pool):
     expect(set(pool.map(one_share, range(WORKERS))), {507})
 
 
-def every_call_works(pool, devices):
-    ann, bo, cy = people = [longest(name) for name in ["ann", "bo", "cy"]]
-    grants = {user: [grant for _, grant in pool.map(sign_in, [user] * devices)] for user in people}
+def every_device_renews(pool, grants):
+    """Each of these has no location, and sends the longest."""
+    replies = list(pool.map(
+        lambda grant: call("POST", "/renew", grant["renewal_token"], {"location": LOCATION}), grants))
+    expect({status for status, _ in replies}, {200})
+    status, page = call("GET", "/sessions", replies[0][1]["access_token"])
+    expect(status, 200)
+    expect({entry["location"] for entry in page["active"]} - {LOCATION, None}, set())
+
+
+def every_call_works(pool, devices, has_locations):
+    ann, bo, cy = [longest(name) for name in ["ann", "bo", "cy"]]
+    located = LOCATION if has_locations else None
+    grants = {user: [grant for _, grant in pool.map(sign_in, [user] * devices, [location] * devices)]
+              for user, location in [(ann, located), (bo, None), (cy, located)]}
+    if has_locations:
+        fill_memory(pool)
+        every_device_renews(pool, grants[bo])
+
     for request, reply in [
         (lambda: act("lock", ann), (200, {"ended": devices})),
         (lambda: sign_in(ann)[0], 403),
-        (lambda: call("GET", f"/account?user={quote(bo)}", APP_TOKEN)[0], 200),
+        (lambda: call("GET", f"/account?user={quote(cy)}", APP_TOKEN)[0], 200),
         (lambda: act("end", bo, session_id=grants[bo][0]["session_id"]), (204, None)),
         (lambda: act("end-all", bo, reason="password_changed"), (200, {"ended": devices - 1})),
         (lambda: call("POST", "/sessions/end-others", grants[cy][0]["access_token"]),
@@ -73,14 +90,14 @@ def every_call_works(pool, devices):
         expect(request(), reply)
 
 
-def try_server(memory, devices):
+def try_server(memory, devices, has_locations=True):
     with tempfile.TemporaryDirectory() as data, ThreadPoolExecutor(WORKERS) as pool:
         settings = {"DATA": data, "STET_MEMORY": memory, "MAX_DEVICES": str(devices), "MAX_HISTORY": "1"}
         process = subprocess.Popen([ENV["PROGRAM"]], env={**ENV, **settings},
                                    stdout=subprocess.PIPE, stderr=subprocess.DEVNULL)
         try:
             assert process.stdout.readline().startswith(b"ready")
-            every_call_works(pool, devices)
+            every_call_works(pool, devices, has_locations)
         finally:
             process.kill()
             process.wait()
@@ -89,5 +106,10 @@ def try_server(memory, devices):
 if sys.argv[1:]:
     try_server(sys.argv[1], 1000)
 else:
-    for cap in [48, 96, 1000]:  # The first is the most for which this server keeps no headroom.
+    for cap in [48, 96]:  # The first is the most for which this server keeps no headroom.
         try_server("48M", cap)
+
+    # The build that `stet test` makes has about 6 MB more code, which leaves too little of 48 MB to
+    # list 1,000 of the longest locations. Pass 48M by hand to try that on the real one.
+    try_server("48M", 1000, has_locations=False)
+    try_server("64M", 1000)
