@@ -1,7 +1,11 @@
 // The proofs stop at the handlers, so this compares what the real server sends, byte for byte.
-import server/scenarios { Reply, TestClient, anonymous, as_user }
+import server/scenarios {
+  Reply, TestClient, anonymous, as_user, checkpoint, count_writes_containing,
+}
 import server/two_worlds
-import ./clients { app_token, end, lock_account, renew, secrets, sign_in, using }
+import ./clients {
+  app_token, end, lock_account, renew, renew_at, secrets, sign_in, sign_in_at, using,
+}
 import ./main
 
 with scenarios
@@ -58,5 +62,38 @@ test "nobody else can tell that Ann is locked" {
     )
 
     worlds.also_get(["/account?user=ann"])
+  })
+}
+
+test "nobody else can tell where Ann's devices are" {
+  set_time_limit(120s)
+  two_worlds.run(with_server, worlds => {
+    (ann, anns_phone) = (sign_in("ann", "laptop"), sign_in_at("ann", "phone", "Lyon"))
+    (phone, laptop) = (sign_in_at("an", "phone", "Lyon"), sign_in("an", "laptop"))
+    _ = worlds.secretly(
+      owner: holder("ann", ann, "access_token"),
+      outsiders: [
+        holder("phone", phone, "access_token"),
+        holder("laptop", laptop, "renewal_token"),
+        anonymous(),
+      ],
+      () => renew_at(anns_phone, "Oslo"),
+    )
+
+    worlds.also_get(["/account?user=ann"])
+  })
+}
+
+test "no location is logged, even from a request that's refused" {
+  with_server(() => {
+    since = checkpoint()
+    too_long = "Narvik".repeat(11)
+    first = sign_in_at("ann", "phone", "Lyon")
+    expect sign_in_at("ann", "phone", too_long).status() == 400
+    expect renew_at(first, too_long).status() == 400
+    expect renew(renew_at(first, "Oslo")).status() == 200
+    expect renew_at(first, "Rome").status() == 401
+    expect count_writes_containing("Oslo") > 0
+    for place in ["Lyon", "Narvik", "Oslo", "Rome"] { expect since.places_reached(place) == [] }
   })
 }

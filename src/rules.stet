@@ -127,6 +127,18 @@ pub State is saved_state.Stored {
     // A stranger's session can't be made to look like a familiar one.
     proved require kept_origin
 
+    moves_by_renewal = sessions.all_changes(before.sessions, (_, earlier, later) => {
+      was = earlier else return true
+      session = later else return true
+      session.location == was.location
+        or (session.position != was.position and session.location is not none)
+    })
+
+    kept_location = tx.keeps_rule("only a renewal replaces a location", moves_by_renewal)
+
+    // Nobody can hide where a device is, or move it without spending its token.
+    proved require kept_location
+
     reuse_is_contained = sessions.all_changes(before.sessions, (id, _, later) => {
       later?.ending?.reason != :token_reused
         or sessions.all_changes(before.sessions, (other, _, _) => other == id)

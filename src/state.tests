@@ -190,6 +190,20 @@ test "a session keeps its device's name and its start" {
   expect broken_rule(phone, renewed(older, 1h), at(1h)) == rule
 }
 
+test "a location changes only with a renewal, and is never cleared" {
+  nowhere = under(Policy {})
+  in_lyon = Session("ann", "phone", at(0s), Policy {}, "Lyon")
+  in_oslo = Session("ann", "phone", at(0s), Policy {}, "Oslo")
+  rule = "only a renewal replaces a location"
+  expect broken_rule(each(nowhere, in_lyon), renewed(in_oslo, 1h), at(1h)) == ""
+  expect broken_rule(each(nowhere, in_lyon), in_oslo, at(1h)) == rule
+  expect broken_rule(in_lyon, renewed(nowhere, 1h), at(1h)) == rule
+
+  var caught = copy in_oslo
+  caught.end(:token_reused, at(1h))
+  expect broken_rule(in_lyon, caught, at(1h)) == rule
+}
+
 test "a reused token can't take another device with it" {
   var before = State {}
   for id in ["a", "b"] { before.sessions.insert(id, under(Policy {})) }
