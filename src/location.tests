@@ -226,3 +226,23 @@ test "a renewal works if memory fills up while it's on its way" {
     expect using(reply).get("/session").status() == 200
   })
 }
+
+// The build from before locations wrote this on 2027-01-07, under the tests' TOKEN_KEY and an
+// IDLE_LIMIT of 90d. Ann signed in on a and on b, and then a ended b.
+const old_journal: [u8] = embed "../test/data/before-locations.journal"
+
+const old_token: Text = "renewal_7af1985d77e87a762c1c791fae1f5ca9_0."
+  + "969aaf0fdf2257ca391cfc610cafede5492db516f4d87cc10918a8750bdfde12"
+
+test "data from before locations opens with none, and its tokens work" {
+  scenarios.run(main.main, settings: secrets, files: [("data/state.1", old_journal)], () => {
+    before = account_of("ann")
+    expect places(before) == "a null" and places(before, "ended") == "b null"
+
+    a = bearing(old_token).post("/renew", `{"location": "Lyon"}`)
+    kill()
+    start([])
+    after = using(a).get("/sessions")
+    expect places(after) == `a "Lyon"` and after.json_at("ended") == before.json_at("ended")
+  })
+}
