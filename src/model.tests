@@ -1,9 +1,10 @@
 // Runs generated histories on the real server and on a plain model of SPEC.md, which keeps every
 // token that it has seen in a list, and calls nothing of the server's.
+import json
 import server/scenarios { Reply, checkpoint, kill, move_clock, set_disk_fault, start }
 import ./clients {
   account_of, end, end_by_support, end_others, lock_account, refusal, renew, secrets, sign_in,
-  sign_out_everywhere, unlock_account, using,
+  sign_in_at, sign_out_everywhere, unlock_account, using,
 }
 import ./main
 
@@ -25,6 +26,9 @@ table History | limit: Int {
 
 type Cause = password_changed | ended_by_support
 
+// What's sent with a renewal token.
+type Body = empty | located | junk
+
 type TakeBack =
   | end_one(owner: Person, target: Pick)
   | end_all(owner: Person, cause: Cause, keep: Pick?)
@@ -33,9 +37,9 @@ type TakeBack =
   | unlock(Person)
 
 type Action =
-  | join(Person)
-  | keep_up(Pick)
-  | present(chain: Pick, token: Pick)
+  | join(Person, is_located: Bool)
+  | keep_up(Pick, Body)
+  | present(chain: Pick, token: Pick, body: Body)
   | finish(by: Pick, target: Pick)
   | take_back(TakeBack)
   | pass(Tens)
@@ -50,6 +54,7 @@ data Chain {
   started_turn: Int,
   renewed: Int,
   renewed_turn: Int,  // orders the renewals within one minute
+  location: Text?,
   reason: Text? = none,
   ended: (Int, Int) = (0, 0),  // the minute, and the turn that orders it within that
 }
@@ -96,7 +101,10 @@ fn Model.endings(self, owner: Person) -> List<Int> {
   found.sorted_by(i => (@chains[i].ended, @chains[i].id())).reversed()
 }
 
-fn Model.join(edit self, owner: Person) {
+// No two turns have the same one, so a location can't pass for another session's.
+fn Model.location(self) -> Text { "place {@turn}" }
+
+fn Model.join(edit self, owner: Person, is_located: Bool) {
   if @locked.has(owner.name) {
     expect sign_in(owner.name).status() == 403
     return
@@ -118,22 +126,34 @@ fn Model.join(edit self, owner: Person) {
 
   @chains.push(Chain {
     owner,
-    grants: [sign_in(owner.name)],
+    grants: [
+      if is_located { sign_in_at(owner.name, "phone", @location()) } else { sign_in(owner.name) },
+    ],
     started: @minute,
     started_turn: @turn,
     renewed: @minute,
     renewed_turn: @turn,
+    location: if is_located { @location() } else { none },
   })
 }
 
-fn Model.present(edit self, chain_pick: Pick, token_pick: Pick) {
+fn Model.present(edit self, chain_pick: Pick, token_pick: Pick, body: Body) {
+  location = @location()
+  sent: Text = match body {
+    :empty => ""
+    :located => `{"location":"` + location + `"}`
+    :junk => "junk"
+  }
+
   at = from_end(@chains.size, chain_pick)
   edit chain = @chains[at]
   token = from_end(chain.grants.size, token_pick)
-  reply = renew(chain.grants[token])
-  expect on_a_full_disk(() => renew(chain.grants[token])).body == reply.body
+  reply = renew(chain.grants[token], sent)
+  expect on_a_full_disk(() => renew(chain.grants[token], sent)).body == reply.body
   if chain.reason is some(reason) {
     expect refusal(reply) == reason
+  } else if token == chain.grants.size - 1 and body is :junk {
+    expect reply.status() == 400
   } else if token == chain.grants.size - 1 {
     expect chain.grants.all(
       grant => grant.text_at("renewal_token") != reply.text_at("renewal_token")
@@ -142,6 +162,7 @@ fn Model.present(edit self, chain_pick: Pick, token_pick: Pick) {
     chain.grants.push(reply)
     chain.renewed = @minute
     chain.renewed_turn = @turn
+    if body is :located { chain.location = location }
   } else if token == chain.grants.size - 2 and @minute - chain.renewed < 25 {
     expect reply.body == chain.newest().body
   } else {
@@ -252,15 +273,18 @@ fn Model.compare(self) {
 }
 
 fn Model.compare_list(self, owner: Person, reply: Reply) {
-  var shown = List<(Text, Text)>()
-  for i in 0..reply.int_at("active.size") { shown.push((reply.text_at("active.{i}.id"), "active")) }
-
-  for i in 0..reply.int_at("ended.size") {
-    shown.push((reply.text_at("ended.{i}.id"), reply.text_at("ended.{i}.reason")))
+  var shown = List<(Text, Text, Text)>()
+  for section in ["active", "ended"] {
+    for i in 0..reply.int_at("{section}.size") {
+      at = "{section}.{i}"
+      status: Text = if section == "active" { "active" } else { reply.text_at("{at}.reason") }
+      shown.push((reply.text_at("{at}.id"), status, reply.json_at("{at}.location")))
+    }
   }
 
   own = @chains.filter(chain => chain.owner == owner and chain.reason != forgotten)
-  expected = own.map(chain => (chain.id(), copy (chain.reason else "active")))
+  expected =
+    own.map(chain => (chain.id(), copy (chain.reason else "active"), json.encode(chain.location)))
   expect shown.sorted() == expected.sorted()
 }
 
@@ -268,13 +292,13 @@ fn play(history: History, actions: [Action]) {
   max_history = "MAX_HISTORY={history.limit}"
   scenarios.run(main.main, settings: secrets + limits + [max_history[..]], () => {
     var model = Model { max_history: history.limit }
-    model.join(:ann)
+    model.join(:ann, false)
     for action in actions {
       model.turn += 1
       match action {
-        :join(owner) => model.join(owner)
-        :keep_up(chain) => model.present(chain, 0)
-        :present(chain, token) => model.present(chain, token)
+        :join(owner, is_located) => model.join(owner, is_located)
+        :keep_up(chain, body) => model.present(chain, 0, body)
+        :present(chain, token, body) => model.present(chain, token, body)
         :finish(by, target) => model.finish(by, target)
         :take_back(step) => model.take_back(step)
         :pass(tens) => model.pass(tens * 10)
@@ -297,22 +321,22 @@ test "the server agrees with a plain model" (history: History, actions: Actions)
 test "the server agrees with the model over a whole lifetime" {
   play(:roomy, [
     :pass(4),
-    :keep_up(0),
+    :keep_up(0, :located),
     :pass(2),
-    :present(0, 1),
-    :join(:ann),
+    :present(0, 1, :located),
+    :join(:ann, true),
     :pass(2),
-    :keep_up(0),
-    :keep_up(1),
+    :keep_up(0, :empty),
+    :keep_up(1, :located),
   ])
 }
 
 test "the server agrees with the model on which of a lock's endings a sign-in forgets" {
   play(:one, [
-    :join(:ann),
+    :join(:ann, false),
     :take_back(:lock(:ann)),
-    :join(:ann),
+    :join(:ann, false),
     :take_back(:unlock(:ann)),
-    :join(:ann),
+    :join(:ann, false),
   ])
 }

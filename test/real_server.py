@@ -35,14 +35,14 @@ def call(method, path, token, body=None):
         return reply.status, json.loads(reply.read() or "null")
 
 
-def sign_in(user, device="phone"):
-    status, grant = call("POST", "/sessions", APP_TOKEN, {"user": user, "device": device})
+def sign_in(user, device="phone", **fields):
+    status, grant = call("POST", "/sessions", APP_TOKEN, {"user": user, "device": device, **fields})
     assert status == 201, grant
     return grant
 
 
-def renew(grant):
-    status, body = call("POST", "/renew", grant["renewal_token"])
+def renew(grant, **fields):
+    status, body = call("POST", "/renew", grant["renewal_token"], fields or None)
     assert status == (401 if "error" in body else 200), body
     return body
 
@@ -110,9 +110,16 @@ def the_largest_account_works():
     name = "\x01" * 256  # Each of these takes six bytes in JSON.
     longest = {"LIFETIME": "36500d", "IDLE_LIMIT": "36500d"}
     with server(MAX_DEVICES="1000", **longest), ThreadPoolExecutor(16) as pool:
-        list(pool.map(lambda _: sign_in(name, name), range(1000)))
-        seen = listing(sign_in(name, name))
-        assert (len(seen["active"]), len(seen["ended"])) == (1000, 1)
+        grants = list(pool.map(lambda _: sign_in(name, name, location="\x02" * 64), range(1000)))
+        list(pool.map(lambda grant: renew(grant, location=name[:64]), grants))
+        newest = sign_in(name, name, location=name[:64])
+        for seen in [listing(newest), account(name)]:
+            assert (len(seen["active"]), len(seen["ended"])) == (1000, 1)
+            assert {entry["location"] for entry in seen["active"] + seen["ended"]} == {name[:64]}
+
+        for size, status in [(65_000, 400), (70_000, 413)]:
+            assert call("POST", "/renew", newest["renewal_token"], {"location": "x" * size})[0] == status
+
         assert call("POST", "/sessions", APP_TOKEN, {"user": "x" * 70_000, "device": "x"})[0] == 413
         assert call("POST", "/renew", "x" * 30_000 + ".00")[0] == 401
 
