@@ -57,6 +57,22 @@ pub fn a_chain_never_forks(
   not is_let_in(edit state, id, copied) and not is_let_in(edit state, id, later)
 }
 
+// Whoever has a copy of a spent token can't change where any device seems to be.
+pub fn a_spent_token_moves_no_device(
+  edit state: State,
+  id: Str,
+  first: Use,
+  copied: Use,
+  watched: Str,
+) -> Bool {
+  claim result
+
+  if copied.position > first.position or not is_let_in(edit state, id, first) { return true }
+  shown = state.sessions.get(watched)?.location
+  _ = is_let_in(edit state, id, copied)
+  state.sessions.get(watched)?.location == shown
+}
+
 // No token of a device that has been signed out works again, even if the clock is set back.
 pub fn an_ended_device_stays_out(
   edit state: State,

@@ -144,10 +144,12 @@ fn RenewalBody.location(self) -> Location? {
 }
 
 fn renew(caller: Renewer, raw: http.Body, parsed: http.Later<Whereabouts>) -> Grant {
-  // The decision is about the token that was presented.
-  claim before State.renew(_, id, position, _, _, _) {
-    id == caller.token.session_id and position == caller.token.position
+  // It's this request's token and body that are acted on, and only by `save_renewal`.
+  claim before save_renewal(renewer, sent, _) {
+    renewer.token == caller.token and read_body returned sent
   }
+
+  claim never uses State.renew except [save_renewal]
 
   // Tokens are sent exactly when a renewal or a retry has been allowed and saved.
   claim succeeds
@@ -195,6 +197,20 @@ fn renew(caller: Renewer, raw: http.Body, parsed: http.Later<Whereabouts>) -> Gr
 // This isn't a `database.write`, which would discard the ending along with the refusal, and would
 // let an idempotency key answer for a spent token.
 fn save_renewal(caller: Renewer, body: RenewalBody, may_grow: Bool) -> (Renewal, Session)? {
+  // The decision is about the token that was presented.
+  claim before State.renew(_, session_id, position, _, _, _) {
+    session_id == caller.token.session_id and position == caller.token.position
+  }
+
+  // Its location is the one in the body, which is left out only if the row may not grow.
+  claim before State.renew(_, _, _, _, _, saved) {
+    if body is :valid(sent) {
+      saved == sent or (saved is none and not may_grow)
+    } else {
+      saved is none
+    }
+  }
+
   (id, location) = (caller.token.session_id, body.location())
   database.change(caller.by, (state, tx) => {
     // It goes by the change's own time, and the operator's settings.
