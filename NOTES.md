@@ -44,5 +44,5 @@
 - A `POST /sessions` that repeats an `idempotency-key` within a day gets 409, since replies with tokens aren't stored. It does so even if the person has been locked since. A sign-in that got 403 doesn't use up its key. There's no limit on how many keys the application uses. The other routes ignore that header.
 - If an ending can't be saved, as on a full disk, the request gets a 5xx and no tokens, and the session may go on. A request that changes nothing, such as a retry, needs no room.
 - A lock takes memory of its own. Once sign-ins get 507 it comes out of a small reserve, and if that's used up too, a lock may get 507. Signing the person out everywhere still works then.
-- When memory is too full for sign-ins, a renewal whose location would take more of it goes through without that location, and its reply doesn't say so. A full disk never drops a location, but fails the renewal.
+- A renewal's reply doesn't say if its location was left out for lack of memory. A full disk never drops a location, but fails the renewal.
 - Wrong guesses at `APP_TOKEN` aren't slowed.

@@ -1,6 +1,6 @@
 # Signed In Devices
 
-An HTTP service that keeps people signed in on their devices for weeks. Your application checks who someone is, and starts a session. The device then trades its renewal token for a fresh one each time it uses it. A prompt retry gets the same replacement, and any other reuse ends that device's session. People can list their sessions, see why each one ended, and end any of them. Your application can take an account back from a thief, by signing it out everywhere or locking it.
+An HTTP service that keeps people signed in on their devices for weeks. Your application checks who someone is, and starts a session. The device then trades its renewal token for a fresh one each time it uses it. A prompt retry gets the same replacement, and any other reuse ends that device's session. People can list their sessions, see where each device was last and why each one ended, and end any of them. Your application can take an account back from a thief, by signing it out everywhere or locking it.
 
 ## Running it
 
@@ -23,7 +23,7 @@ It speaks plain HTTP, so put it behind a proxy that ends TLS, and set `HOSTS` to
 
 Sessions are kept in memory, at up to about 2 KB each with the longest names, until 365 days after they end, or until `MAX_HISTORY` leaves no room for them. Sign-ins may get 507 once three quarters of it is used (`STET_MEMORY` sets the limit), so allow for `MAX_DEVICES` plus `MAX_HISTORY` sessions a person. A sign-in's `idempotency-key` also takes memory for a day, so if your application sends those, have it limit how often a person can sign in.
 
-Accounts can still be taken back when sign-ins get 507. To leave room for that, a server with under 1 MB for each of `MAX_DEVICES` refuses sign-ins sooner: by 4 MB plus 32 KB a device, or a third of its memory if that's less. An account with 1,000 devices needs a server of at least 48 MB.
+Accounts can still be taken back when sign-ins get 507. To leave room for that, a server with under 1 MB for each of `MAX_DEVICES` refuses sign-ins sooner: by 4 MB plus 32 KB a device, or a third of its memory if that's less. An account with 1,000 devices needs a server of at least 48 MB. Renewals still work too, but a location that's longer than the session's old one is then left out.
 
 A history that's far over the limit, as after you lower it, makes that person's next sign-in wait for about a second for every 20,000 endings that go.
 
@@ -34,7 +34,7 @@ A history that's far over the limit, as after you lower it, makes that person's 
     field() { python3 -c "import json, sys; print(json.load(sys.stdin)['$1'])"; }
     call() { curl -s -X "$1" "127.0.0.1:8080$2" -H "authorization: Bearer $3" "${@:4}"; }
 
-    first=$(call POST /sessions "$APP_TOKEN" --json '{"user": "ann", "device": "phone"}')
+    first=$(call POST /sessions "$APP_TOKEN" --json '{"user": "ann", "device": "phone", "location": "Lyon, France"}')
     second=$(call POST /renew "$(field renewal_token <<< "$first")")
     access=$(field access_token <<< "$second")
     call GET /sessions "$access"
@@ -43,8 +43,8 @@ A history that's far over the limit, as after you lower it, makes that person's 
 
 | Route | Bearer token | Reply |
 |-|-|-|
-| `POST /sessions` | `APP_TOKEN` | 201 and a grant. The body has `user` and `device`, of 1 to 256 bytes each. A user who is locked gets 403 `account_locked` |
-| `POST /renew` | renewal | A grant, whose two tokens replace the device's old ones |
+| `POST /sessions` | `APP_TOKEN` | 201 and a grant. The body has `user` and `device`, of 1 to 256 bytes each, and optionally `location`. A user who is locked gets 403 `account_locked` |
+| `POST /renew` | renewal | A grant, whose two tokens replace the device's old ones. The body is optional, and is a JSON object that may have `location` |
 | `GET /session` | access | `session_id` and `user`. This is how your application learns who a device is |
 | `GET /sessions` | access | The person's `active` sessions, and their `ended` ones, latest first and 50 to a page. Pass `next` as `?from=` until it's null |
 | `DELETE /sessions/:id` | access | 204, or 404 unless the session is this person's |
@@ -52,7 +52,9 @@ A history that's far over the limit, as after you lower it, makes that person's 
 
 A grant has `session_id`, `user`, `renewal_token`, `renew_before`, `access_token`, `access_expires_at` and `expires_at`, which is the end of the lifetime. An access token works for 15 minutes, or until the next renewal. If a renewal gets no reply or a 5xx, send it again at once.
 
-A listed session has `id`, `device`, `is_current`, `started_at`, `renewed_at`, `expires_at`, `ended_at` and `reason`. Once a session has ended, its tokens get 401 with that reason as the `error`:
+A `location` is any text of 1 to 64 bytes, such as `Lyon, France`. **The service doesn't check a location, so it's only as true as whoever sent it,** and a thief's device can claim to be anywhere. It's kept as given, so escape it when you show it. A renewal's replaces the session's old one, and one that's missing or null leaves that as it was. Any other value gets 400 and spends no token, as does a renewal's body that isn't a JSON object or has an unknown field. The body only counts if the token is replaced, so a retry changes nothing, and a reused token ends its chain, whatever comes with them.
+
+A listed session has `id`, `device`, `location` (the last that it had, or null), `is_current`, `started_at`, `renewed_at`, `expires_at`, `ended_at` and `reason`. Once a session has ended, its tokens get 401 with that reason as the `error`:
 
 | Reason | |
 |-|-|
@@ -88,10 +90,11 @@ The proofs assume that the library's store, router and signatures work. They cov
 **Renewing** (src/session.stet, src/state.stet, src/harms.stet)
 - A token is replaced exactly when it's the current one of an active session. A retry is forgiven exactly when the session is active, the token is the latest spent one, and it's within the grace period. A retry changes nothing.
 - Any other spent token ends an active session as `token_reused`, and one from further on than the chain has come ends it as `out_of_step`. No renewal touches another session.
+- A session's location changes only when its token is replaced, and then to the one that was given, if any. A copy of a spent token moves no device.
 - A chain never forks. Once a token's replacement has been spent, presenting that token locks out every holder.
 
 **Signing in** (src/state.stet)
-- The new session is saved, is active, and has the named user and device.
+- The new session is saved, is active, and has the named user, device and location.
 - The person is left within the cap. None of their devices is signed out while there is room, and at the cap only as many as it takes, starting with the one renewed longest ago. A session that has run out takes up no place. Nobody else is signed out.
 - It forgets only that person's sessions, and only ones that are over or have just made way. None that it forgets has a later place in their history than one that stays. How many it may forget is checked at run time.
 
@@ -99,7 +102,7 @@ The proofs assume that the library's store, router and signatures work. They cov
 - An access token works exactly when it's the newest one of an active session, and is within 15 minutes of being handed out. If its session is over, the refusal has the true reason.
 - A device can end any of its owner's sessions, and no other. The reason is `signed_out` for its own and `revoked` for another, unless the session was over already.
 - A session that runs out has the reason and the time of the deadline that came first, however late that's noticed.
-- Each entry of a list is a true account of one of the person's own sessions, and every page has all of their active ones.
+- Each entry of a list is a true account of one of the person's own sessions, with that session's saved location, and every page has all of their active ones.
 
 **Taking an account back** (src/takeback.stet, src/account.stet, src/replies.stet, src/harms.stet)
 - Signing out everywhere, locking and ending the others each end exactly the person's active sessions, apart from one that's kept, at one moment and for the given reason. The count is of just those. One that was over keeps its own ending, none is forgotten, and the kept one and everyone else's don't change.
@@ -108,11 +111,12 @@ The proofs assume that the library's store, router and signatures work. They cov
 - Each of the application's four writes succeeds only after the store has confirmed a change, and that change is for the person who was named.
 
 **Privacy** (src/privacy.stet)
-- What a device is told of who it is, its list with its order and cursor, the decision on its renewal, and the result of ending one session or all the others are the same whatever sessions other people have, and whoever is locked. That includes refusals. It says nothing of how long a reply takes, or of a disk that others have filled.
+- What a device is told of who it is, its list with its order and cursor, the decision on its renewal, and the result of ending one session or all the others are the same whatever sessions other people have, wherever those are, and whoever is locked. That includes refusals. It says nothing of how long a reply takes, or of a disk that others have filled.
 
 **Every route and job,** including one that's added later (src/rules.stet)
 - A session's owner, device, start and lifetime never change, and a spent token is never current again.
 - A new session gets the operator's limits, and is never added past the cap. None is ended as `device_limit` by a change that leaves a place empty. Here a session that has run out holds its place until its ending is saved, so a new route has to save those first, as signing in does.
+- A location is never cleared, and changes only when one of its session's tokens is spent.
 - The idle deadline moves only when one token is spent, and then to the idle limit from that moment.
 - A session that has reached a deadline can't be renewed or given another ending, even before its own is saved. One that's cut short is dated at that moment, and is never said to have run out.
 - A change that ends a chain for reuse touches no other session.
@@ -125,6 +129,7 @@ These are about changes, so they say nothing of rows that were saved before a ru
 **Handlers and tokens** (src/routes.stet, src/tokens.stet, src/callers.stet)
 - A caller is taken for a device only by a label whose signature was checked, and a label reads back as the purpose, session and position that it was made from. A caller is taken for the application only after its token was checked.
 - A renewal is decided on the presented token, the change's time and the operator's settings. Its handler returns a grant exactly when a renewal or a retry was allowed and the store confirmed the change. After a 5xx, the renewal may still have been saved. That grant has the next tokens in the chain, and the saved session's deadlines.
+- Any location that a renewal saves is the one that was read from its own request. Reading it is only tested, and so is that it's left out only when memory is short.
 - Only signing in and renewing can sign a token.
 
 ## What's checked at run time
@@ -136,11 +141,12 @@ These are about changes, so they say nothing of rows that were saved before a ru
 ## What's only tested
 - HTTP and JSON: which handler and kind of token each route has, reading the bearer token, and turning a decision into a status and a body. So it's tested that a retry's reply is the same byte for byte, and that an outsider is sent the same bytes whether or not someone else has signed in.
 - That a locked person's sign-in gets 403, that nothing but `/account/unlock` lifts a lock, and that `GET /account` shows the named person's list and lock.
-- That an account can be taken back when memory is full. test/full_memory.py tries that with 1,000 devices in 48 MB.
-- That a forged signature fails its check, and that no token is saved or logged.
+- That an account can be taken back when memory is full, and that renewals work then. test/full_memory.py takes back 1,000 devices in 48 MB, and renews and takes back 1,000 with the longest locations in 64 MB.
+- That a bad location or body gets 400 and spends no token, that a location outlasts a restart, and that data from before locations opens.
+- That a forged signature fails its check, and that no token is saved or logged. No location is logged either.
 - Reading the settings, their defaults, and refusing a short secret.
 - That each handler gives its decision the store's own state, and not a copy, and that a request which changes nothing writes nothing.
 - The order of a list, and that following the cursors shows each ended session once.
 - That the background job runs when a session is due. What it then does is proved.
 - That the job gets to the end of a long history, even after a crash, and that the sign-in waits for it.
-- Calls at the same time, crashes, power failures and a full disk, in simulation. Generated histories are compared with a plain model, and test/real_server.py runs the built program on its largest account, and races a lock against sign-ins and renewals. The scripts in slow/ are run by hand. They sign in over 100,000 people, and one person 100,000 times in 48 MB.
+- Calls at the same time, crashes, power failures and a full disk, in simulation. Generated histories are compared with a plain model, and test/real_server.py runs the built program on its largest account, and races a lock against sign-ins and renewals. The scripts in slow/ are run by hand. They sign in over 100,000 people, sign in one person 100,000 times in 48 MB, and renew one session 8,200 times on a store that's well past full.
