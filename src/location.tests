@@ -184,9 +184,8 @@ test "whatever fails, a location is saved exactly when its renewal is" {
     reply = simulate(() => renew_at(a, "Zürich"))
     power_loss()
     start([])
-    page = account_of("ann")
-    was_saved = page.text_at("active.0.renewed_at") != page.text_at("active.0.started_at")
-    expect places(page) == if was_saved { `a "Zürich"` } else { `a "Lyon"` }
+    was_saved = json.parse(stored_rows("sessions")[0].value).at("position").int() == 1
+    expect places(account_of("ann")) == if was_saved { `a "Zürich"` } else { `a "Lyon"` }
     if reply.end is :status(200) { expect was_saved }
   })
 }
