@@ -85,18 +85,20 @@ These routes take `APP_TOKEN`, and each `POST` has a JSON body.
 Anyone can be locked, even before their first sign-in, and only an unlock lifts it. `N` leaves out sessions that were over already, which keep their own reason and time. All of a call is saved or none of it, so after a 5xx, send it again. These routes and end-others forget no history, and ignore `idempotency-key`.
 
 ## What's proved
-The proofs assume that the library's store, router and signatures work. They cover the calls that return, and don't rule out a panic, which fails one request.
+The proofs assume that the library's store, router and signatures work. They don't rule out a request that fails, as by a panic or for lack of memory.
+
+The first five groups are proved of the code that decides a request. Whether its route then carries that out is proved only where it says so. In particular, **it's only tested that the ending which a reused token brings is saved,** that a sign-in is saved before its 201, and that no route refuses a request that it should allow.
 
 **Renewing** (src/session.stet, src/state.stet, src/harms.stet)
 - A token is replaced exactly when it's the current one of an active session. A retry is forgiven exactly when the session is active, the token is the latest spent one, and it's within the grace period. A retry changes nothing.
-- Any other spent token ends an active session as `token_reused`, and one from further on than the chain has come ends it as `out_of_step`. No renewal touches another session.
-- A session's location changes only when its token is replaced, and then to the one that was given, if any. A copy of a spent token moves no device.
-- A chain never forks. Once a token's replacement has been spent, presenting that token locks out every holder.
+- Any other spent token ends an active session as `token_reused`, and a token that's newer than the service's data ends it as `out_of_step`. No renewal touches another session.
+- A session's location changes only when its token is replaced, and only to one that came with that renewal. A copy of a spent token changes no location.
+- A chain never forks. Once a token's replacement has been spent, using that token again signs out everyone who holds the session.
 
 **Signing in** (src/state.stet)
-- The new session is saved, is active, and has the named user, device and location.
+- The new session is active, and has the named user, device and location.
 - The person is left within the cap. None of their devices is signed out while there is room, and at the cap only as many as it takes, starting with the one renewed longest ago. A session that has run out takes up no place. Nobody else is signed out.
-- It forgets only that person's sessions, and only ones that are over or have just made way. None that it forgets has a later place in their history than one that stays. How many it may forget is checked at run time.
+- It forgets only that person's sessions, and only ones that are over or have just made way. The oldest endings go first. How many it may forget is checked at run time.
 
 **Access tokens, lists and endings** (src/callers.stet, src/replies.stet, src/listing.stet)
 - An access token works exactly when it's the newest one of an active session, and is within 15 minutes of being handed out. If its session is over, the refusal has the true reason.
@@ -108,28 +110,29 @@ The proofs assume that the library's store, router and signatures work. They cov
 - Signing out everywhere, locking and ending the others each end exactly the person's active sessions, apart from one that's kept, at one moment and for the given reason. The count is of just those. One that was over keeps its own ending, none is forgotten, and the kept one and everyone else's don't change.
 - A session that isn't kept then refuses both of its tokens, even if the clock is set back or the account is unlocked.
 - Locking again keeps the first time. Locking and unlocking touch nobody else's lock, and unlocking touches no session.
-- Each of the application's four writes succeeds only after the store has confirmed a change, and that change is for the person who was named.
+- The routes that end, lock or unlock report success only after the store has confirmed the change. Those under `/account` act on the person who was named.
 
 **Privacy** (src/privacy.stet)
-- What a device is told of who it is, its list with its order and cursor, the decision on its renewal, and the result of ending one session or all the others are the same whatever sessions other people have, wherever those are, and whoever is locked. That includes refusals. It says nothing of how long a reply takes, or of a disk that others have filled.
+- A device's answers don't depend on other people's sessions or locations, or on who is locked. That covers who it is, its list and cursor, its renewal, and ending sessions, refusals included.
+- This says nothing of how long a reply takes, or of memory or a disk that others have filled.
 
 **Every route and job,** including one that's added later (src/rules.stet)
 - A session's owner, device, start and lifetime never change, and a spent token is never current again.
-- A new session gets the operator's limits, and is never added past the cap. None is ended as `device_limit` by a change that leaves a place empty. Here a session that has run out holds its place until its ending is saved, so a new route has to save those first, as signing in does.
+- A new session gets the operator's limits, and is never added past the cap. None is ended as `device_limit` while a place is free. A session that has run out counts here until its ending is saved, so a new route has to save those endings first, as signing in does.
 - A location is never cleared, and changes only when one of its session's tokens is spent.
-- The idle deadline moves only when one token is spent, and then to the idle limit from that moment.
-- A session that has reached a deadline can't be renewed or given another ending, even before its own is saved. One that's cut short is dated at that moment, and is never said to have run out.
+- Only a renewal moves the idle deadline, and it moves it to `IDLE_LIMIT` from then.
+- A session that has reached a deadline can't be renewed or ended for another reason, even before its ending is saved. One that's ended early shows the true time, and is never said to have run out.
 - A change that ends a chain for reuse touches no other session.
-- An ended session never changes. No session is deleted until 365 days after it ends, except by its owner's sign-in or while one is being finished. Even then it's over, or is making way at the cap.
-- A sign-in leaves at most `MAX_HISTORY` saved endings, or else marks the history for a job to finish. Only that person's sign-in sets the mark, and it stays until they're within the limit. This goes by the store's count of their endings, and it's only tested that the count is right.
+- An ended session never changes. No session is deleted until 365 days after it ends, except when its owner's sign-in trims their history. Even then it has to be over, or be making way at the cap.
+- A sign-in leaves at most `MAX_HISTORY` saved endings, or else leaves a job to trim the rest. Only that person's sign-in starts such a job, and it isn't dropped until they're within the limit. It's only tested that the store counts their endings right.
 - A lock leaves the person no active session, and no session is added for them while it lasts. Its time is true and never moves. No session is ended as `account_locked` without a lock.
 
 These are about changes, so they say nothing of rows that were saved before a rule was added.
 
 **Handlers and tokens** (src/routes.stet, src/tokens.stet, src/callers.stet)
-- A caller is taken for a device only by a label whose signature was checked, and a label reads back as the purpose, session and position that it was made from. A caller is taken for the application only after its token was checked.
-- A renewal is decided on the presented token, the change's time and the operator's settings. Its handler returns a grant exactly when a renewal or a retry was allowed and the store confirmed the change. After a 5xx, the renewal may still have been saved. That grant has the next tokens in the chain, and the saved session's deadlines.
-- Any location that a renewal saves is the one that was read from its own request. Reading it is only tested, and so is that it's left out only when memory is short.
+- A caller is taken for a device only after its token's signature was checked, and for the application only after its token was checked against `APP_TOKEN`. No token can pass for one of another kind, another session or another place in the chain.
+- A renewal is decided on the presented token, the change's time and the operator's settings. It gets a grant exactly when a renewal or a retry was allowed and the store confirmed the change. That grant has the next tokens in the chain, and the saved session's deadlines. After a 5xx, the renewal may still have been saved.
+- A renewal never saves a location other than the one that was read from its own request. It's only tested that it's read right, and that it's saved whenever memory allows.
 - Only signing in and renewing can sign a token.
 
 ## What's checked at run time
@@ -141,7 +144,7 @@ These are about changes, so they say nothing of rows that were saved before a ru
 ## What's only tested
 - HTTP and JSON: which handler and kind of token each route has, reading the bearer token, and turning a decision into a status and a body. So it's tested that a retry's reply is the same byte for byte, and that an outsider is sent the same bytes whether or not someone else has signed in.
 - That a locked person's sign-in gets 403, that nothing but `/account/unlock` lifts a lock, and that `GET /account` shows the named person's list and lock.
-- That an account can be taken back when memory is full, and that renewals work then. test/full_memory.py takes back 1,000 devices in 48 MB, and renews and takes back 1,000 with the longest locations in 64 MB.
+- That an account can be taken back when memory is full, and that renewals work then. test/full_memory.py takes back 1,000 devices in 48 MB, and renews and takes back 1,000 with the longest locations in 64 MB. REVIEWS.md has cases where this fails.
 - That a bad location or body gets 400 and spends no token, that a location outlasts a restart, and that data from before locations opens.
 - That a forged signature fails its check, and that no token is saved or logged. No location is logged either.
 - Reading the settings, their defaults, and refusing a short secret.
