@@ -1,0 +1,28 @@
+#!/usr/bin/env python3
+"""Takes back accounts of 1,000 devices on the smallest server that README.md allows."""
+from harness import (Server, devices, end_all, end_others, expect, fill, lock, name, refusals, renew, send,
+                     until_refused)
+
+
+def a_lowered_cap_leaves_room_for_the_devices_from_before():
+    with Server(STET_MEMORY="48M", MAX_DEVICES="1000") as server:
+        _, _, [cy, *_] = [devices(user, 1000) for user in ["ann", "bo", "cy"]]
+        server.restart(MAX_DEVICES="10")
+        fill()
+        expect(send(lock("ann")), (200, {"ended": 1000}))
+        expect(send(end_all("bo")), (200, {"ended": 1000}))
+        expect(send(end_others(cy)), (200, {"ended": 999}))
+        expect(send(renew(cy))[0], 200)
+
+
+def locks_leave_room_for_signing_out():
+    with Server(STET_MEMORY="48M", MAX_DEVICES="1000"):
+        anns = devices("ann", 1000)
+        fill()
+        until_refused(200, (lock(name(256)) for _ in range(1_000_000)))
+        expect(send(end_all("ann")), (200, {"ended": 1000}))
+        expect(refusals(anns), {"password_changed"})
+
+
+a_lowered_cap_leaves_room_for_the_devices_from_before()
+locks_leave_room_for_signing_out()
