@@ -27,6 +27,13 @@ pub fn is_memory_low(max_devices: DeviceCap) -> Bool {
   is_reached(max_devices) or serving.lasts_past(75, pages: 0)
 }
 
+// Whether memory is past the runtime's mark all the same, as with data from a larger server.
+pub fn is_overrun() -> Bool {
+  limit = runtime.read(:memory_limit) else return false
+  used = max(runtime.read(:memory) else 0, runtime.read(:memory_long_lived) else 0)
+  used > serving.Split.large.of(limit)
+}
+
 test "only a server with under 1 MB for each device keeps room, and never over a third" {
   expect size(10 << 20, 10) == 0 and size(1_000 << 20, 1_000) == 0
   expect size(48 << 20, 64) == 6 << 20 and size(48 << 20, 1_000) == 16 << 20

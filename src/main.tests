@@ -1,4 +1,5 @@
 // These tests run the real server on a simulated network, disk and clock.
+import runtime
 import tasks
 import server/scenarios {
   day, move_clock, power_loss, set_disk_fault, wait, anonymous, checkpoint, count_writes_containing,
@@ -483,6 +484,25 @@ test "an ended session is listed for 365 days, and then deleted" {
     expect stored_rows("sessions").size == 1
     expect refusal(renew(phone)) == "unknown_session"
     expect refusal(using(phone).get("/session")) == "unknown_session"
+  })
+}
+
+// test/overfull.py does this with real memory.
+test "when memory is overrun, endings stay unsaved and sessions are still deleted on time" {
+  with_server(() => {
+    phones = List.filled_by(20, i => sign_in("user {i}"))
+    move_clock(day * 13)
+    laptop = sign_in("ann")
+    runtime.simulate_memory_shortage(true)
+    move_clock(day * 366)
+    wait(5s)
+    expect phones.all(phone => refusal(renew(phone)) == "unknown_session")
+    expect stored_rows("sessions").map(row => row.value.contains("\"reason\"")) == [false]
+
+    runtime.simulate_memory_shortage(false)
+    wait(5s)
+    expect stored_rows("sessions").map(row => row.value.contains("\"reason\"")) == [true]
+    expect refusal(renew(laptop)) == "idle"
   })
 }
 

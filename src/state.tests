@@ -28,6 +28,22 @@ test "a session that ran out a year ago is deleted, even if its ending could nev
   expect not state.sessions.has("a")
 }
 
+test "the jobs find a session from the very moment that it's due" {
+  var state = State {}
+  for id in ["ended", "open"] {
+    _ = state.start(id, "ann", "a", at(0s), Policy { idle_limit: 1h })
+  }
+
+  _ = state.end("ann", "ended", :revoked, at(1m))
+  year = 24h * 365
+  expect state.past_deadline(at(1h - 1ms), 9).is_empty()
+  expect state.past_deadline(at(1h), 9) == ["open"]
+  expect state.over_for_a_year(at(1m + year - 1ms), 9).is_empty()
+  expect state.over_for_a_year(at(each(1m, 1h - 1ms) + year), 9) == ["ended"]
+  expect state.over_for_a_year(at(1h + year), 9) == ["ended", "open"]
+  expect state.over_for_a_year(at(1h + year), 1) == ["ended"]
+}
+
 test "signing out everywhere saves the ending of a session that has run out, and doesn't count it" {
   var state = State {}
   _ = state.start("a", "ann", "a", at(0s), Policy { idle_limit: 2s })
