@@ -78,7 +78,7 @@ def nobody_is_locked_out():
 
 def a_history_that_takes_most_of_the_memory_is_trimmed():
     with tempfile.TemporaryDirectory() as data:
-        with server(DATA=data, MAX_HISTORY="100000"):
+        with server(DATA=data, MAX_HISTORY="100000", STET_MEMORY="128M"):
             loop("ann", 50_000)
 
         with server(DATA=data):

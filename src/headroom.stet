@@ -1,30 +1,48 @@
-// The memory that a small server keeps free of sign-ins, so that it can still take an account back.
+// The memory that's kept free, so that every session can end and any account can be taken back.
 //
-// Once 75% of memory is in use, the runtime gives each request only about a hundredth of it. All of
-// a person's sessions end in one change, which needs more than that if they have very many.
+// Once 75% of memory is in use, the runtime gives each request only about a hundredth of it, and
+// soon after that none. An ending takes memory and mustn't be refused, so whatever may be refused
+// stops well short of that mark. The sizes are measured, and test/any_full_server.py tries them.
+import error
 import runtime
 import serving
-import ./policy { DeviceCap }
+import ./footprint
+import ./state { State }
 
-// Returns how many bytes to keep free below that mark.
-fn size(memory_limit: Int, max_devices: DeviceCap) -> Int {
-  if memory_limit >= max_devices * (1 << 20) { return 0 }
-
-  // Ending a session takes about 5 KB, and the store holds on to some of that for a while. This was
-  // measured to be enough for a dozen of the largest accounts in a row.
-  min(max_devices * (32 << 10) + (4 << 20), memory_limit / 3)
+// Returns how many bytes the sessions' footprints may add up to.
+//
+// A small server has a smaller share for them, since its code takes more of it, and so does ending
+// 1,000 sessions in one change. That's allowed for even if `MAX_DEVICES` is lower now.
+fn budget(memory_limit: Int) -> Int {
+  (memory_limit - (30 << 20)).clamp(memory_limit / 4, memory_limit / 100 * 52)
 }
 
-// Whether one more stored session would cut into it.
-pub fn is_reached(max_devices: DeviceCap) -> Bool {
-  bytes = size(runtime.read(:memory_limit) else return false, max_devices)
-  bytes > 0 and serving.lasts_past(75, pages: bytes / 4_096)
+// Returns how much memory may really be in use, once every session has ended.
+//
+// This catches what has no footprint: locks, idempotency keys, and the gaps that deleted rows
+// leave. It can't replace the budget, since it doesn't fall while new rows could still go in those
+// gaps.
+fn ceiling(memory_limit: Int) -> Int {
+  (memory_limit - (22 << 20)).clamp(memory_limit / 3, memory_limit / 100 * 62)
 }
 
-// Whether sign-ins are being refused, for the headroom or at the mark itself. The store would still
-// let a row grow by a few bytes at a time, until its own reserve was gone.
-pub fn is_memory_low(max_devices: DeviceCap) -> Bool {
-  is_reached(max_devices) or serving.lasts_past(75, pages: 0)
+// Whether there's no room for anything that may be refused.
+pub fn is_reached(state: State) -> Bool {
+  limit = runtime.read(:memory_limit) else return false
+
+  // A server with memory to spare needn't add the footprints up.
+  if fits(limit, open: state.sessions.size() * footprint.largest, ended: 0) { return false }
+  not fits(limit, state.open_footprint(), state.ended_footprint())
+}
+
+fn fits(memory_limit: Int, open: Int, ended: Int) -> Bool {
+  in_use = runtime.read(:memory_long_lived) else 0
+  still_to_grow = open / 3
+  open + ended < budget(memory_limit) and in_use + still_to_grow < ceiling(memory_limit)
+}
+
+pub fn refusal() -> error.Error {
+  error.new(507, "the memory that's left is kept for ending sessions", code: "memory")
 }
 
 // Whether memory is past the runtime's mark all the same, as with data from a larger server.
@@ -32,9 +50,4 @@ pub fn is_overrun() -> Bool {
   limit = runtime.read(:memory_limit) else return false
   used = max(runtime.read(:memory) else 0, runtime.read(:memory_long_lived) else 0)
   used > serving.Split.large.of(limit)
-}
-
-test "only a server with under 1 MB for each device keeps room, and never over a third" {
-  expect size(10 << 20, 10) == 0 and size(1_000 << 20, 1_000) == 0
-  expect size(48 << 20, 64) == 6 << 20 and size(48 << 20, 1_000) == 16 << 20
 }

@@ -100,14 +100,12 @@ fn start(app: Application, request: Request, new: NewSession) -> Response {
 
   id = codec.hex(Random.bytes(16))
   first = sign(id, 0)
-  is_full = headroom.is_reached(policy().max_devices)
+  is_full = headroom.is_reached(database.state())
   response = database.write(request, app.by, (state, tx) => {
     if state.locks.has(new.user) { fail callers.account_locked() }
     stored = state.sessions.size()
     session = state.start(id, new.user, new.device, tx.now, policy(), new.location)
-    if is_full and state.sessions.size() > stored {
-      fail error.new(507, "the memory that's left is kept for ending sessions", code: "memory")
-    }
+    if is_full and state.sessions.size() > stored { fail headroom.refusal() }
 
     tx.mark_response_secret()
     Created(grant(first, session)).respond()
@@ -178,7 +176,7 @@ fn renew(caller: Renewer, raw: http.Body, parsed: http.Later<Whereabouts>) -> Gr
   presented = caller.token
   body = read_body(raw, parsed)
   replacement = sign(presented.session_id, presented.position + 1)
-  is_low = body.location() is not none and headroom.is_memory_low(policy().max_devices)
+  is_low = body.location() is not none and headroom.is_reached(database.state())
   answer = save_renewal(caller, body, may_grow: not is_low) catch e {
     // Memory may have filled up since, and the device is still owed its tokens.
     if e.cause is not :no_memory or not e.had_no_effect() { fail e }

@@ -1,9 +1,10 @@
 // The stored sessions, and the changes that are made to them.
-part lookups, rules, takeback
+part due, lookups, rules, takeback
 
 import settings
 import server/saved_state { Tx }
 import server/store
+import ./footprint
 import ./policy { DeviceCap, HistoryCap, Policy, history_period }
 import ./session { DeviceName, Location, Position, Reason, Renewal, Session, User }
 
@@ -27,8 +28,8 @@ pub const database = saved_state.Database<State>.new()
 pub data SessionIndexes {
   open: store.Index<Text>,             // those with no saved ending, by user
   history: store.Index<(Text, Text)>,  // the others, by user and by `place`
-  due: store.Index<Moment>,            // the open ones, by their deadline
-  ended: store.Index<Moment>,          // the others, by when they ended
+  due: store.Index<(Int, Moment)>,     // the open ones, by footprint and by deadline
+  ended: store.Index<(Int, Moment)>,   // the others, by footprint and by when they ended
   room: store.Index<Text>,             // the open ones again, each under the room that it will need
 }
 
@@ -48,11 +49,11 @@ SessionIndexes is store.Indexes<Text, Session> {
   fn add_keys(edit self, id: Text, session: Session) {
     if session.ending is some(ending) {
       @history.add((session.user, place(ending.at, id)))
-      @ended.add(ending.at)
+      @ended.add((footprint.of(session), ending.at))
     } else {
       @open.add(session.user)
       @room.add(room_for_ending + room_for_renewals(session.position))
-      @due.add(session.deadline())
+      @due.add((footprint.of(session), session.deadline()))
     }
   }
 }
@@ -103,18 +104,7 @@ fn State.settle(edit self, id: Str, now: Moment) {
   @save(id, session)
 }
 
-// Returns the ids of up to `count` sessions that have reached a deadline, and have no saved ending.
-pub fn State.past_deadline(self, now: Moment, count: Int) -> List<Text> {
-  @sessions.all_by(it => it.due).through(now).limit(count).keys()
-}
-
-// Returns the ids of up to `count` sessions that have been over for 365 days.
-pub fn State.over_for_a_year(self, now: Moment, count: Int) -> List<Text> {
-  saved = @sessions.all_by(it => it.ended).through(now - history_period).limit(count).keys()
-  saved + @past_deadline(now - history_period, count - saved.size)
-}
-
-// The step for a session that either of those has found.
+// The step for a session that `past_deadline` or `over_for_a_year` has found.
 pub fn handle_due(edit state: State, edit tx: Tx, id: Str) {
   // It deletes any session that has been over for 365 days, even if there was never room to save
   // its ending. Otherwise it saves the ending that a deadline has brought.

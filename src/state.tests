@@ -44,6 +44,36 @@ test "the jobs find a session from the very moment that it's due" {
   expect state.over_for_a_year(at(1h + year), 1) == ["ended"]
 }
 
+data Sample { user: User, device: DeviceName, location: Location?, is_ended: Bool }
+
+test "sessions of any size are counted and found, and ending them takes no more room" (
+  samples: List<Sample>,
+) {
+  longest = Sample {
+    user: "u".repeat(256),
+    device: "d".repeat(256),
+    location: "l".repeat(64),
+    is_ended: false,
+  }
+
+  var state = State {}, total = 0
+  for i, it in samples + [longest] {
+    session = Session(it.user, it.device, at(0s), Policy {}, it.location)
+    state.sessions.insert("{i}", session)
+    total += footprint.of(session)
+  }
+
+  expect (state.open_footprint(), state.ended_footprint()) == (total, 0)
+  for i, it in samples {
+    if it.is_ended { _ = state.end(it.user, "{i}", :revoked, at(1s)) }
+  }
+
+  expect state.open_footprint() + state.ended_footprint() == total
+  expect state.past_deadline(at(24h * 14), 1 << 20).size == samples.count(it => not it.is_ended) + 1
+  expect Set.of(state.over_for_a_year(at(24h * 379), 1 << 20)).size == samples.size + 1
+  expect state.over_for_a_year(at(24h * 379), 2).size == min(samples.size + 1, 2)
+}
+
 test "signing out everywhere saves the ending of a session that has run out, and doesn't count it" {
   var state = State {}
   _ = state.start("a", "ann", "a", at(0s), Policy { idle_limit: 2s })

@@ -1,7 +1,7 @@
 #!/usr/bin/env python3
 """Renews and takes back large accounts, on a server whose memory is too full for sign-ins.
 
-With 1,000 devices and no headroom, it takes minutes, so run that by hand:
+To try 1,000 devices on a server of another size, run it by hand:
 PROGRAM=tmp/main PORT=8091 test/full_memory.py 1000M
 """
 import contextlib
@@ -106,7 +106,7 @@ def try_server(memory, devices, has_locations=True):
 if sys.argv[1:]:
     try_server(sys.argv[1], 1000)
 else:
-    for cap in [48, 96]:  # The first is the most for which this server keeps no headroom.
+    for cap in [48, 96]:
         try_server("48M", cap)
 
     # The build that `stet test` makes has about 6 MB more code, which leaves too little of 48 MB to
