@@ -6,6 +6,7 @@
 import error
 import runtime
 import serving
+import system
 import ./footprint
 import ./state { State }
 
@@ -39,6 +40,16 @@ fn fits(memory_limit: Int, open: Int, ended: Int) -> Bool {
   in_use = runtime.read(:memory_long_lived) else 0
   still_to_grow = open / 3
   open + ended < budget(memory_limit) and in_use + still_to_grow < ceiling(memory_limit)
+}
+
+// Returns how many people may be locked. A full server still takes 64 for each MB, which is 2% of
+// its memory with the longest names.
+pub fn most_locks(state: State) -> Int {
+  if runtime.read(:memory_limit) is some(limit) and is_reached(state) {
+    limit / (16 << 10)
+  } else {
+    system.no_limit
+  }
 }
 
 pub fn refusal() -> error.Error {

@@ -106,6 +106,10 @@ def lock(user):
     return post("/account/lock", APP_TOKEN, {"user": user})
 
 
+def unlock(user):
+    return post("/account/unlock", APP_TOKEN, {"user": user})
+
+
 def name(size):
     return secrets.token_hex(size)[:size]
 
