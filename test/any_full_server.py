@@ -16,6 +16,7 @@ class History:
     def __init__(self, server, draw):
         self.server, self.draw = server, draw
         self.grants, self.locks = [], 0
+        self.regulars = [devices(name(16), 2)[0]["user"] for _ in range(3)]
 
     def size(self):
         return self.draw.choice([8, 16, 16, 64, 256])
@@ -30,7 +31,9 @@ class History:
         self.grants += until_refused(201, (sign_in(user, name(256), name(64)) for user in users))
 
     def one_person_signs_in_under_new_keys(self, most):
-        self.grants += until_refused(201, (sign_in("di", has_key=True) for _ in range(most)))
+        self.server.restart(MAX_DEVICES="1", MAX_HISTORY="1")  # so that each sign-in forgets a session
+        user = self.regulars.pop()
+        self.grants += until_refused(201, (sign_in(user, has_key=True) for _ in range(most)))
 
     def people_sign_in_and_send_locations(self, most):
         size = self.size()
