@@ -9,6 +9,9 @@ const step = 84
 pub const all: List<Int> = List.filled_by(18, i => (5 + i) * step)
 pub const largest = 22 * step
 
+// The library stores a sign-in's key for a day, as a hash.
+pub const of_idempotency_key = 200
+
 pub fn of(session: Session) -> Int {
   // A session with any other footprint would never be counted, or deleted.
   claim all.has(result) and result <= largest

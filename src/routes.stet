@@ -8,6 +8,7 @@ import server/http { Created, Reply, Request, Response }
 import server/saved_state { Database }
 import server/verbs { Verbs }
 import ./callers { Application, Bearer, Device, Renewer }
+import ./footprint
 import ./headroom
 import ./listing { Listing }
 import ./policy { Policy }
@@ -101,11 +102,17 @@ fn start(app: Application, request: Request, new: NewSession) -> Response {
   id = codec.hex(Random.bytes(16))
   first = sign(id, 0)
   is_full = headroom.is_reached(database.state())
+  has_key = request.header_bytes("idempotency-key") is not none
+  key_size = if has_key { footprint.of_idempotency_key } else { 0 }
   response = database.write(request, app.by, (state, tx) => {
     if state.locks.has(new.user) { fail callers.account_locked() }
-    stored = state.sessions.size()
+    before = copy state.sessions
     session = state.start(id, new.user, new.device, tx.now, policy(), new.location)
-    if is_full and state.sessions.size() > stored { fail headroom.refusal() }
+
+    // A full server only takes a sign-in that forgets as much as it adds.
+    if is_full and state.sessions.total_change(before, footprint.of) + key_size > 0 {
+      fail headroom.refusal()
+    }
 
     tx.mark_response_secret()
     Created(grant(first, session)).respond()

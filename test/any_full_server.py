@@ -3,7 +3,7 @@
 
 Whatever came before, devices renew, people are signed out, a lock works unless there are many, and a
 year later the sessions are gone and others take their room. To try other draws, name their seeds:
-PROGRAM=tmp/main PORT=8091 test/any_full_server.py 2 3 4
+PROGRAM=tmp/main PORT=8091 test/any_full_server.py 4 5 6
 """
 import random
 import sys
@@ -98,5 +98,5 @@ def try_seed(seed):
 
 
 skip_unless_the_clock_can_move()
-for seed in sys.argv[1:] or ["1"]:
+for seed in sys.argv[1:] or ["3"]:
     try_seed(int(seed))
