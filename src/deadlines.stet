@@ -36,7 +36,14 @@ fn keep_handling(next_batch: fn() -> List<Text>) {
     }
 
     database.change(rules.no_caller(), (state, tx) => {
+      spec before = state.sessions
       for id in ids {
+        invariant every other: Text {
+          state.sessions.row(other) is none
+            or state.sessions.row(other) == before.row(other)
+            or state.sessions.row(other) == before.row(other)?.as_of(tx.now)
+        }
+
         // A sign-in or the other job may have removed it since.
         if state.sessions.has(id) { handle_due(edit state, edit tx, id) }
       }
