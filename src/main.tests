@@ -506,6 +506,21 @@ test "when memory is overrun, endings stay unsaved and sessions are still delete
   })
 }
 
+test "the jobs catch up within a minute after a full disk has room again" {
+  with_server(() => {
+    phone = sign_in("ann")
+    move_clock(day * 13)
+    laptop = sign_in("ann")
+    set_disk_fault(:full)
+    move_clock(day * 366)
+    wait(10m)
+    set_disk_fault(:ok)
+    wait(1m + 5s)
+    move_clock(day * -366)
+    expect refusal(renew(phone)) == "unknown_session" and refusal(renew(laptop)) == "idle"
+  })
+}
+
 // These run many times, with a crash, a power loss, a full disk or a failed sync at each write.
 test "whatever fails, a retry gets the replacement that was sent, if one was" {
   set_time_limit(120s)

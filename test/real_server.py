@@ -184,6 +184,7 @@ def tokens_from_another_key_or_history_are_refused():
 
     with server(TOKEN_KEY=secrets.token_hex(32)):
         assert call("POST", "/renew", second["renewal_token"])[0] == 401
+        assert [entry["id"] for entry in account("bo")["active"]] == [second["session_id"]]
 
     with server(DATA="backup"):
         assert renew(second)["error"] == renew(first)["error"] == "out_of_step"
