@@ -1,8 +1,7 @@
 # Notes
 
 ## Open questions
-- Should a retry move a session? The ticket says that a location replaces the old one whenever a device sends it, but rule 1 says that a retry changes nothing. The rule is kept, so a retry gets the same replacement and its location is ignored. Otherwise whoever had copied a token could rewrite the location without spending it.
-- Should a spent token with a bad body get 400? The ticket says that a bad body does, but rules 1 and 2 say that a spent token is either forgiven or ends its chain. The rules are kept, so the token is judged first, and only one that would have been replaced gets the 400. Otherwise a device with too long a location would never give away the thief who had copied its token.
+None.
 
 ## Rules that must always hold
 1. Each of my renewal tokens is replaced once. If I retry the latest one within the grace period, I get exactly the same replacement, and nothing changes.
@@ -20,6 +19,10 @@
 13. Only the application can lock or unlock me, or end my session as `password_changed`, `ended_by_support` or `account_locked`.
 14. A location in my list is one that was sent for that very session, and it outlasts a restart.
 15. Nobody but me and the application can learn where my devices are.
+16. However memory came to be full, I can be signed out everywhere, and devices that are signed in can renew.
+17. However full memory is, a session is deleted once it has been over for 365 days, and its room can be used again without a restart.
+
+Rules 16 and 17 are for servers of 48 MB and up. README.md says what an earlier release's data needs.
 
 ## Other rules
 - The application checks passwords, and can start a session for any user that it names who isn't locked.
@@ -40,9 +43,10 @@
 - The tokens of a session that was forgotten or deleted get 401 `unknown_session`, and ending it gets 404. A cursor from before still leads to the older endings that remain.
 - A changed `LIFETIME` applies to new sessions, a changed `IDLE_LIMIT` from each session's next renewal, and a lowered `MAX_DEVICES` or `MAX_HISTORY` from the person's next sign-in. A changed `GRACE_PERIOD` applies at once.
 - Time is the machine's clock, so setting it back makes each period end that much later. The grace period and an access token's 15 minutes also count backward from the renewal, and no further, so after a step back of over a minute a prompt retry can be taken for a copy.
-- A deadline's ending is saved within seconds, and then stands even if the clock is set back. While the store is full it may stay unsaved, and the session is still deleted on time.
+- A deadline's ending is saved within seconds, and then stands even if the clock is set back. While the disk is full, or over three quarters of memory is in use, it may stay unsaved. The session is still deleted on time, except that a full disk can hold that up.
 - A `POST /sessions` that repeats an `idempotency-key` within a day gets 409, since replies with tokens aren't stored. It does so even if the person has been locked since. A sign-in that got 403 doesn't use up its key. There's no limit on how many keys the application uses. The other routes ignore that header.
 - If an ending can't be saved, as on a full disk, the request gets a 5xx and no tokens, and the session may go on. A request that changes nothing, such as a retry, needs no room.
-- A lock takes memory of its own. Once sign-ins get 507 it comes out of a small reserve, and if that's used up too, a lock may get 507. Signing the person out everywhere still works then.
+- A full server still takes a sign-in that forgets at least as much as it adds, counting its idempotency key.
+- A lock that gets 507 ends no session. Locking someone who is locked already needs no room.
 - A renewal's reply doesn't say if its location was left out for lack of memory. A full disk never drops a location, but fails the renewal.
 - Wrong guesses at `APP_TOKEN` aren't slowed.

@@ -21,13 +21,27 @@ An HTTP service that keeps people signed in on their devices for weeks. Your app
 
 It speaks plain HTTP, so put it behind a proxy that ends TLS, and set `HOSTS` to its public names. `GET /healthz` says whether it's ready.
 
-Sessions are kept in memory, at up to about 2 KB each with the longest names, until 365 days after they end, or until `MAX_HISTORY` leaves no room for them. Sign-ins may get 507 once three quarters of it is used (`STET_MEMORY` sets the limit), so allow for `MAX_DEVICES` plus `MAX_HISTORY` sessions a person. A sign-in's `idempotency-key` also takes memory for a day, so if your application sends those, have it limit how often a person can sign in.
-
-Accounts can still be taken back when sign-ins get 507. To leave room for that, a server with under 1 MB for each of `MAX_DEVICES` refuses sign-ins sooner: by 4 MB plus 32 KB a device, or a third of its memory if that's less. An account with 1,000 devices needs a server of at least 48 MB. Renewals still work too, but a location that's longer than the session's old one is then left out.
-
 A history that's far over the limit, as after you lower it, makes that person's next sign-in wait for about a second for every 20,000 endings that go.
 
-**Change `TOKEN_KEY` whenever you restore a backup,** which signs everyone out. A restore signs nobody out by itself. Sessions that have ended since the backup would work again, even one that was ended because it was stolen, and so would tokens that have been spent since. **A restore also takes locks back to the backup's,** whatever the key, so repeat each lock and unlock that was made since.
+**Change `TOKEN_KEY` whenever you restore a backup,** which signs everyone out. A restore signs nobody out by itself. Sessions that have ended since the backup would work again, even one that was ended because it was stolen, and so would tokens that have been spent since. After the key changes, earlier sessions are still listed as active until they end, though their tokens don't work. **A restore also takes locks back to the backup's,** whatever the key, so repeat each lock and unlock that was made since.
+
+## Memory
+Sessions are kept in memory until 365 days after they end, or until `MAX_HISTORY` leaves no room for them, so allow for `MAX_DEVICES` plus `MAX_HISTORY` sessions a person. `STET_MEMORY` sets the limit. **Give the server at least 48 MB.** Then however it came to be full, anyone can be signed out everywhere, devices can renew, and sessions are deleted on time.
+
+To leave room for that, sign-ins get 507 once about half of memory is spoken for. A session counts the same whether it's active or has ended:
+
+| `STET_MEMORY` | Sessions with a 16-byte `user` and `device` | With 256-byte ones | Locks, once it's full |
+|-|-|-|-|
+| `48M` | 44,000 | 11,000 | 3,072 |
+| `64M` | 83,000 | 20,000 | 4,096 |
+| `128M` | 166,000 | 41,000 | 8,192 |
+| `1G` | 1,329,000 | 332,000 | 65,536 |
+
+Those count as 420 and 1,680 bytes each, and a location adds up to 168. Fewer fit beside many locks or idempotency keys. A sign-in's `idempotency-key` takes about 200 bytes for a day, so if your application sends those, have it limit how often a person can sign in. A deleted session's room is used again, but sessions with much longer names may have to wait until more of the old ones have gone.
+
+On a full server, a lock gets 507 only if 64 accounts for each MB are locked already. End-all still works then. A renewal's location is left out if it's longer than the session's old one.
+
+**If an earlier release filled the server, give it three times the memory.** That release took more sessions than it had room to end. Its data opens in the same memory, where its tokens work and sessions are deleted on time. But sign-ins get 507 there, and so may signing out a large account, or very many people.
 
 ## Using it
 
@@ -144,12 +158,12 @@ These are about changes, so they say nothing of rows that were saved before a ru
 ## What's only tested
 - HTTP and JSON: which handler and kind of token each route has, reading the bearer token, and turning a decision into a status and a body. So it's tested that a retry's reply is the same byte for byte, and that an outsider is sent the same bytes whether or not someone else has signed in.
 - That a locked person's sign-in gets 403, that nothing but `/account/unlock` lifts a lock, and that `GET /account` shows the named person's list and lock.
-- That an account can be taken back when memory is full, and that renewals work then. test/full_memory.py takes back 1,000 devices in 48 MB, and renews and takes back 1,000 with the longest locations in 64 MB. REVIEWS.md has cases where this fails.
+- Everything under Memory, whose sizes are measured. test/any_full_server.py fills 48 MB in drawn ways, and checks that devices renew, accounts of up to 1,000 devices are taken back, and sessions are deleted. Other scripts sign everyone out of a full 64 MB, use deleted sessions' room again, and open data that's too large for the server. Those that move its clock need Linux on x86-64.
 - That a bad location or body gets 400 and spends no token, that a location outlasts a restart, and that data from before locations opens.
 - That a forged signature fails its check, and that no token is saved or logged. No location is logged either.
 - Reading the settings, their defaults, and refusing a short secret.
 - That each handler gives its decision the store's own state, and not a copy, and that a request which changes nothing writes nothing.
 - The order of a list, and that following the cursors shows each ended session once.
-- That the background job runs when a session is due. What it then does is proved.
+- That the background jobs find each session when it's due. What they then do to it is proved.
 - That the job gets to the end of a long history, even after a crash, and that the sign-in waits for it.
-- Calls at the same time, crashes, power failures and a full disk, in simulation. Generated histories are compared with a plain model, and test/real_server.py runs the built program on its largest account, and races a lock against sign-ins and renewals. The scripts in slow/ are run by hand. They sign in over 100,000 people, sign in one person 100,000 times in 48 MB, and renew one session 8,200 times on a store that's well past full.
+- Calls at the same time, crashes, power failures and a full disk, in simulation. Generated histories are compared with a plain model, and test/real_server.py runs the built program on its largest account, and races a lock against sign-ins and renewals. The scripts in slow/ are run by hand. They let a full server's sessions run out in real time, sign in over 100,000 people, sign in one person 100,000 times in 48 MB, and renew one session 8,200 times on a store that's well past full.

@@ -1,5 +1,7 @@
 # Reviews
 
+Bugs 1, 2, 3, 5 and 6 below have since been fixed. Bugs 4 and 7 are open.
+
 ## 2027-01-07, at 5bc0134
 I ran the built program. I tried odd bodies, names, cursors and tokens, each limit's edge, strangers, racing renewals and locks, 12 kills during renewals, a damaged, linked or shared data folder, and full servers of 48 to 512 MB. With memory to spare, only bug 4 turned up. I didn't try a full disk, a changed clock, or the deletion after 365 days.
 
