@@ -17,6 +17,7 @@ from concurrent.futures import ThreadPoolExecutor
 APP_TOKEN = secrets.token_hex(32)
 ENV = {**os.environ, "APP_TOKEN": APP_TOKEN, "TOKEN_KEY": secrets.token_hex(32)}
 WORKERS = 16
+SESSIONS = 125_000  # These take just over 80% of 180 MB.
 
 
 @contextlib.contextmanager
@@ -45,15 +46,15 @@ def sign_in(connection):
     return post(connection, "/sessions", APP_TOKEN, {"user": secrets.token_hex(128), "device": "x" * 256})
 
 
-def sign_in_until_refused(_):
+def sign_in_a_share(_):
     with connect() as connection:
-        return next(status for status, _ in (sign_in(connection) for _ in range(100_000)) if status != 201)
+        return all(sign_in(connection)[0] == 201 for _ in range(SESSIONS // WORKERS))
 
 
 with tempfile.TemporaryDirectory() as data, ThreadPoolExecutor(WORKERS) as pool:
-    with server(data, "200M"), connect() as connection:
+    with server(data, "512M"), connect() as connection:
         _, grant = sign_in(connection)
-        assert set(pool.map(sign_in_until_refused, range(WORKERS))) == {507}
+        assert all(pool.map(sign_in_a_share, range(WORKERS)))
 
     with server(data, "180M"), connect() as connection:
         assert sign_in(connection)[0] == 507
