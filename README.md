@@ -41,7 +41,7 @@ Those count as 420 and 1,680 bytes each, and a location adds up to 168. Fewer fi
 
 On a full server, a lock gets 507 only if 64 accounts for each MB are locked already. End-all still works then. A renewal's location is left out if it's longer than the session's old one.
 
-**If an earlier release filled the server, give it three times the memory.** That release took more sessions than it had room to end. Its data opens in the same memory, where its tokens work and sessions are deleted on time. But sign-ins get 507 there, and so may signing out a large account, or very many people.
+**If an earlier release filled the server, give it three times the memory.** That release took more sessions than it had room to end. Its data opens in the same memory, where its tokens work and sessions are deleted on time. But sign-ins get 507 there, and so may signing out a large account, or very many people. Don't lower `STET_MEMORY` below what the data needs either: from about 85% in use, any request may fail.
 
 ## Using it
 
