@@ -10,7 +10,7 @@ An HTTP service that keeps people signed in on their devices for weeks. Your app
 
 | Setting | Default | |
 |-|-|-|
-| `APP_TOKEN` | required | Lets your application start, list and end anyone's sessions, and lock any account. It needs at least 16 bytes. Make it random and different from `TOKEN_KEY`, and never give it to a device |
+| `APP_TOKEN` | required | Lets your application start, list and end anyone's sessions, and lock any account. It needs at least 16 bytes. Wrong guesses aren't slowed, so make it random and different from `TOKEN_KEY`, and never give it to a device |
 | `TOKEN_KEY` | required | At least 32 random bytes, which sign every token. Keep it across restarts, since a new one signs everyone out. Whoever has it can forge tokens |
 | `GRACE_PERIOD` | `30s` | How long after a renewal its retry is forgiven. `0` forgives none |
 | `IDLE_LIMIT` | `14d` | How long a session lasts without a renewal, from `1s` to `36500d` |
@@ -39,7 +39,7 @@ To leave room for that, sign-ins get 507 once about half of memory is spoken for
 
 Those count as 420 and 1,680 bytes each, and a location adds up to 168. Fewer fit beside many locks or idempotency keys. A sign-in's `idempotency-key` takes about 200 bytes for a day, so if your application sends those, have it limit how often a person can sign in. A deleted session's room is used again, but sessions with much longer names may have to wait until more of the old ones have gone.
 
-On a full server, a lock gets 507 only if 64 accounts for each MB are locked already. End-all still works then. A renewal's location is left out if it's longer than the session's old one.
+On a full server, a lock gets 507 only if 64 accounts for each MB are locked already. End-all still works then. A renewal's location is left out if it's longer than the session's old one, so **on a full server, a session may show a new `renewed_at` beside its old location.**
 
 **If an earlier release filled the server, give it three times the memory.** That release took more sessions than it had room to end. Its data opens in the same memory, where its tokens work and sessions are deleted on time. But sign-ins get 507 there, and so may signing out a large account, or very many people. Don't lower `STET_MEMORY` below what the data needs either: from about 85% in use, any request may fail.
 
@@ -66,7 +66,7 @@ On a full server, a lock gets 507 only if 64 accounts for each MB are locked alr
 
 A grant has `session_id`, `user`, `renewal_token`, `renew_before`, `access_token`, `access_expires_at` and `expires_at`, which is the end of the lifetime. An access token works for 15 minutes, or until the next renewal. If a renewal gets no reply or a 5xx, send it again at once.
 
-A `location` is any text of 1 to 64 bytes, such as `Lyon, France`. **The service doesn't check a location, so it's only as true as whoever sent it,** and a thief's device can claim to be anywhere. It's kept as given, so escape it when you show it. A renewal's replaces the session's old one, and one that's missing or null leaves that as it was. Any other value gets 400 and spends no token, as does a renewal's body that isn't a JSON object or has an unknown field. The body only counts if the token is replaced, so a retry changes nothing, and a reused token ends its chain, whatever comes with them.
+A `location` is any text of 1 to 64 bytes, such as `Lyon, France`. **The service doesn't check a location, so it's only as true as whoever sent it,** and a thief's device can claim to be anywhere. It's kept as given, so escape it when you show it. A renewal's replaces the session's old one, and one that's missing or null leaves that as it was. Any other value gets 400 and spends no token, as does a renewal's body that isn't a JSON object or has an unknown field. The body only counts if the token is replaced, so a retry changes nothing, and a reused token ends its chain, even if the body is bad. **But a body of over 64 KiB gets 413 `too_large` before its token is judged, so it ends no chain.**
 
 A listed session has `id`, `device`, `location` (the last that it had, or null), `is_current`, `started_at`, `renewed_at`, `expires_at`, `ended_at` and `reason`. Once a session has ended, its tokens get 401 with that reason as the `error`:
 
