@@ -5,7 +5,10 @@ import server/scenarios {
   day, move_clock, power_loss, set_disk_fault, wait, anonymous, checkpoint, count_writes_containing,
   kill, start, stored_rows,
 }
-import ./clients { app_token, bearing, end, refusal, renew, secrets, sign_in, using }
+import ./clients {
+  account_of, app_token, bearing, end, end_others, refusal, renew, renew_at, secrets, sign_in,
+  using,
+}
 
 with scenarios
 
@@ -62,6 +65,18 @@ test "an older token ends its whole chain for good, and no other" {
     start([])
     expect refusal(renew(third)) == "token_reused"
     expect renew(laptop).status() == 200
+  })
+}
+
+test "a body of over 64 KiB is refused before its token is judged, so it ends no chain" {
+  with_server(() => {
+    first = sign_in("ann")
+    third = renew(renew(first))
+    too_large = renew_at(first, "x".repeat(70_000))
+    expect too_large.status() == 413 and too_large.text_at("error") == "too_large"
+    expect using(third).get("/session").status() == 200
+    expect refusal(renew_at(first, "x".repeat(65_000))) == "token_reused"
+    expect refusal(renew(third)) == "token_reused"
   })
 }
 
@@ -269,6 +284,31 @@ test "a new grace period applies at once" {
   })
 }
 
+test "a longer grace period forgives a retry that the old one wouldn't" {
+  scenarios.run(main, settings: secrets + ["GRACE_PERIOD=1s"], () => {
+    first = sign_in("ann")
+    second = renew(first)
+    wait(2s)
+    start(["GRACE_PERIOD=10m"])
+    retry = renew(first)
+    expect retry.status() == 200 and retry.body == second.body
+    expect renew(retry).status() == 200
+  })
+}
+
+test "a longer idle limit doesn't revive a session that ran out while the service was down" {
+  scenarios.run(main, settings: secrets + ["IDLE_LIMIT=2s"], () => {
+    grant = sign_in("ann")
+    kill()
+    wait(3s)
+    start(["IDLE_LIMIT=14d"])
+    expect refusal(renew(grant)) == "idle"
+    page = account_of("ann")
+    expect page.text_at("ended.0.reason") == "idle"
+    expect page.text_at("ended.0.ended_at") == grant.text_at("renew_before")
+  })
+}
+
 test "neither a retry nor an access token keeps a session from going idle" {
   scenarios.run(main, settings: secrets + ["IDLE_LIMIT=10m", "GRACE_PERIOD=1h"], () => {
     first = sign_in("ann")
@@ -461,6 +501,42 @@ test "at the cap, a new device takes the place of the one renewed longest ago" {
     // It stays out once there's room again.
     expect end(by: renew(tablet), target: laptop).status() == 204
     expect refusal(renew(phone)) == "device_limit"
+  })
+}
+
+test "a lowered cap waits for the next sign-in, which ends the stalest devices together" {
+  with_server(() => {
+    (a, b, c) = (sign_in("ann", "a"), sign_in("ann", "b"), sign_in("ann", "c"))
+    start(["MAX_DEVICES=2"])
+    for grant in [c, b, a] {
+      expect renew(grant).status() == 200
+      wait(1s)
+    }
+
+    _ = sign_in("ann", "d")
+    page = account_of("ann")
+    expect page.int_at("active.size") == 2 and page.int_at("ended.size") == 2
+    expect [0, 1].map(i => page.text_at("active.{i}.device")) == ["d", "a"]
+    expect [0, 1].map(i => page.text_at("ended.{i}.id"))
+      == [b, c].map(it => it.text_at("session_id")).sorted().reversed()
+    expect [0, 1].all(i => page.text_at("ended.{i}.reason") == "device_limit")
+    expect page.text_at("ended.0.ended_at") == page.text_at("ended.1.ended_at")
+  })
+}
+
+test "sessions from before a new TOKEN_KEY still count toward the cap, and can be ended" {
+  scenarios.run(main, settings: secrets + ["MAX_DEVICES=2"], () => {
+    _ = sign_in("ann", "a")
+    wait(1s)
+    _ = sign_in("ann", "b")
+    start(["TOKEN_KEY=another-key-that-signs-tokens-in-these-tests"])
+    reply = end_others(sign_in("ann", "c"))
+    expect reply.status() == 200 and reply.body == `{"ended":1}`
+    page = account_of("ann")
+    expect page.int_at("active.size") == 1 and page.int_at("ended.size") == 2
+    expect page.text_at("active.0.device") == "c"
+    expect [0, 1].map(i => page.text_at("ended.{i}.device")) == ["b", "a"]
+    expect [0, 1].map(i => page.text_at("ended.{i}.reason")) == ["revoked", "device_limit"]
   })
 }
 
