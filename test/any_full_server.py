@@ -24,7 +24,8 @@ class History:
     def new_people_sign_in(self, most):
         user, device = self.size(), self.size()
         location, has_key = self.draw.choice([None, name(64)]), self.draw.random() < 0.25
-        self.grants += until_refused(201, (sign_in(name(user), name(device), location, has_key) for _ in range(most)))
+        requests = (sign_in(name(user), name(device), location, name(36) if has_key else None) for _ in range(most))
+        self.grants += until_refused(201, requests)
 
     def people_sign_in_with_longer_names(self, most):
         users = [grant["user"] for grant in self.grants[:most]]
@@ -33,7 +34,7 @@ class History:
     def one_person_signs_in_under_new_keys(self, most):
         self.server.restart(MAX_DEVICES="1", MAX_HISTORY="1")  # so that each sign-in forgets a session
         user = self.regulars.pop()
-        self.grants += until_refused(201, (sign_in(user, has_key=True) for _ in range(most)))
+        self.grants += until_refused(201, (sign_in(user, key=name(36)) for _ in range(most)))
 
     def people_sign_in_and_send_locations(self, most):
         size = self.size()

@@ -1,4 +1,10 @@
-"""Runs the built program and sends it many requests, for the scripts that fill its memory."""
+"""Runs the built program and speaks HTTP to it, for every script in test/ and slow/.
+
+A function that's named for a route, such as `sign_in`, only builds a request. To send requests:
+- `send` sends one, on a connection of its own. Call it from a pool's threads to race them.
+- `send_all` sends them in rounds, and waits for a round's replies before it starts the next.
+- `send_steadily` sends each connection's next request as soon as its last is answered.
+"""
 import contextlib
 import ctypes
 import itertools
@@ -13,26 +19,35 @@ import sys
 import tempfile
 import time
 from collections import Counter
+from concurrent.futures import ThreadPoolExecutor
+from urllib.parse import quote
 
 APP_TOKEN = secrets.token_hex(32)
 ENV = {**os.environ, "APP_TOKEN": APP_TOKEN, "TOKEN_KEY": secrets.token_hex(32)}
 DAY = 86_400
 
 
-class Server:
-    """A server with a data folder of its own, for one `with` block."""
+# The server
 
-    def __init__(self, **settings):
+class Server:
+    """Runs the program for one `with` block, and then kills it. Without DATA, it gets a new folder."""
+
+    def __init__(self, shows_log=False, **settings):
         self.data = tempfile.TemporaryDirectory()
         self.settings = {**ENV, "DATA": self.data.name, **settings}
+        self.log = None if shows_log else subprocess.DEVNULL
         self.days_ahead = 0
 
     def __enter__(self):
         self.process = subprocess.Popen([self.settings["PROGRAM"]], env=self.settings,
-                                        stdout=subprocess.PIPE, stderr=subprocess.DEVNULL)
-        assert self.process.stdout.readline().startswith(b"ready")
-        if self.days_ahead:
-            self.move_clock(0)
+                                        stdout=subprocess.PIPE, stderr=self.log)
+        try:
+            assert self.process.stdout.readline().startswith(b"ready")
+            if self.days_ahead:
+                self.move_clock(0)
+        except BaseException:
+            self.kill()
+            raise
         return self
 
     def __exit__(self, *_):
@@ -62,6 +77,11 @@ class Server:
             os.pwrite(memory.fileno(), b"\xe9" + struct.pack("<i", spare - entry - 5), entry)  # jmp
 
 
+def run_until_exit(**settings):
+    """For settings that have to stop the program. Returns its exit code and what it printed."""
+    return subprocess.run([ENV["PROGRAM"]], env={**ENV, **settings}, capture_output=True, text=True, timeout=30)
+
+
 def vdso_of(pid):
     with open(f"/proc/{pid}/maps") as maps:
         return [int(bound, 16) for bound in next(line for line in maps if "[vdso]" in line).split()[0].split("-")]
@@ -74,78 +94,130 @@ def skip_unless_the_clock_can_move():
         sys.exit(0)
 
 
-def post(path, token, body=None, headers=""):
-    """Returns a request, for `send` or `send_all`."""
+# Building requests
+
+def http_request(method, path, token, body=None, headers=""):
     text = json.dumps(body) if body else ""
-    return (f"POST {path} HTTP/1.1\r\nhost: localhost\r\nauthorization: Bearer {token}\r\n{headers}"
+    return (f"{method} {path} HTTP/1.1\r\nhost: localhost\r\nauthorization: Bearer {token}\r\n{headers}"
             f"content-type: application/json\r\ncontent-length: {len(text)}\r\n\r\n{text}")
 
 
-def account(user):
-    return f"GET /account?user={user} HTTP/1.1\r\nhost: localhost\r\nauthorization: Bearer {APP_TOKEN}\r\n\r\n"
-
-
-def sign_in(user, device="phone", location=None, has_key=False):
-    headers = f"idempotency-key: {name(36)}\r\n" if has_key else ""
-    return post("/sessions", APP_TOKEN, {"user": user, "device": device, "location": location}, headers)
+def sign_in(user, device="phone", location=None, key=None, token=APP_TOKEN):
+    body = {"user": user, "device": device, "location": location}
+    return http_request("POST", "/sessions", token, body, f"idempotency-key: {key}\r\n" if key else "")
 
 
 def renew(grant, location=None):
-    return post("/renew", grant["renewal_token"], location and {"location": location})
+    return http_request("POST", "/renew", grant["renewal_token"], location and {"location": location})
 
 
-def end_all(user):
-    return post("/account/end-all", APP_TOKEN, {"user": user, "reason": "password_changed"})
+def identify(grant):
+    return http_request("GET", "/session", grant["access_token"])
+
+
+def listing(grant, cursor=""):
+    return http_request("GET", f"/sessions?from={cursor}", grant["access_token"])
 
 
 def end_others(grant):
-    return post("/sessions/end-others", grant["access_token"])
+    return http_request("POST", "/sessions/end-others", grant["access_token"])
+
+
+def account(user):
+    return http_request("GET", f"/account?user={quote(user)}", APP_TOKEN)
+
+
+def end_by_support(user, grant):
+    return http_request("POST", "/account/end", APP_TOKEN, {"user": user, "session_id": grant["session_id"]})
+
+
+def end_all(user, **fields):
+    return http_request("POST", "/account/end-all", APP_TOKEN, {"user": user, "reason": "password_changed", **fields})
 
 
 def lock(user):
-    return post("/account/lock", APP_TOKEN, {"user": user})
+    return http_request("POST", "/account/lock", APP_TOKEN, {"user": user})
 
 
 def unlock(user):
-    return post("/account/unlock", APP_TOKEN, {"user": user})
+    return http_request("POST", "/account/unlock", APP_TOKEN, {"user": user})
 
 
 def name(size):
     return secrets.token_hex(size)[:size]
 
 
-def read_reply(stream):
-    first_line = stream.readline()
-    assert first_line, "there was no reply"
-    status, size = int(first_line.split()[1]), 0
-    while line := stream.readline().strip():
-        if line.lower().startswith(b"content-length:"):
-            size = int(line.split(b":")[1])
+# Sending requests. A reply is its status and its body.
 
-    return status, json.loads(stream.read(size) or "null")
+class Connection:
+    """Stays open for one `with` block."""
+
+    def __enter__(self):
+        self.socket = socket.create_connection(("127.0.0.1", int(ENV["PORT"])), timeout=30)
+        self.stream = self.socket.makefile("rb")
+        return self
+
+    def __exit__(self, *_):
+        self.stream.close()
+        self.socket.close()
+
+    def write(self, request):
+        self.socket.sendall(request.encode())
+
+    def read_reply(self):
+        first_line = self.stream.readline()
+        assert first_line, "there was no reply"
+        status, size = int(first_line.split()[1]), 0
+        while line := self.stream.readline().strip():
+            if line.lower().startswith(b"content-length:"):
+                size = int(line.split(b":")[1])
+
+        return status, json.loads(self.stream.read(size) or "null")
+
+    def send(self, request):
+        self.write(request)
+        return self.read_reply()
+
+
+def send(request):
+    with Connection() as connection:
+        return connection.send(request)
 
 
 def send_all(requests, connections=16):
-    """Returns each request's status and body, in order. It has one on its way on each connection."""
+    """Returns the replies, in order. Each round has one request on each connection."""
     requests, replies = iter(requests), []
     with contextlib.ExitStack() as stack:
-        sockets = [stack.enter_context(socket.create_connection(("127.0.0.1", int(ENV["PORT"])), 60))
-                   for _ in range(connections)]
-        streams = [stack.enter_context(it.makefile("rb")) for it in sockets]
+        opened = [stack.enter_context(Connection()) for _ in range(connections)]
         while batch := list(itertools.islice(requests, connections)):
-            for connection, request in zip(sockets, batch):
-                connection.sendall(request.encode())
-            replies += [read_reply(stream) for stream in streams[:len(batch)]]
+            for connection, request in zip(opened, batch):
+                connection.write(request)
+            replies += [connection.read_reply() for connection in opened[:len(batch)]]
 
     return replies
 
 
-def send(request):
-    return send_all([request], 1)[0]
+def send_steadily(requests, connections):
+    """Shares a list of requests among the connections. Returns how many replies had each status."""
+    def send_share(first):
+        with Connection() as connection:
+            return Counter(connection.send(request)[0] for request in requests[first::connections])
 
+    with ThreadPoolExecutor(connections) as pool:
+        return sum(pool.map(send_share, range(connections)), Counter())
+
+
+# Steps that the scripts share
 
 def expect(got, wanted):
     assert got == wanted, got
+
+
+def expect_one(status, request):
+    """Returns the body."""
+    got, body = send(request)
+    assert got == status, (got, body)
+    return body
 
 
 def expect_all(status, requests, connections=16):
@@ -176,6 +248,15 @@ def fill(size=256, most=1_000_000):
 
 def devices(user, count):
     return expect_all(201, (sign_in(user, name(256)) for _ in range(count)))
+
+
+def pages(grant):
+    """Follows the cursors to the end of the device's list."""
+    found = [expect_one(200, listing(grant))]
+    while (cursor := found[-1]["next"]) is not None:
+        found.append(expect_one(200, listing(grant, cursor)))
+
+    return found
 
 
 def refusals(grants):

@@ -8,4 +8,4 @@ with Server(STET_MEMORY="48M", MAX_DEVICES="1", MAX_HISTORY="1"):
     expect(send(sign_in("ann"))[0], 201)
     expect(send(sign_in("ann", name(256)))[0], 507)
     expect(send(sign_in("ann", location=name(64)))[0], 507)
-    expect(send(sign_in("ann", has_key=True))[0], 507)
+    expect(send(sign_in("ann", key=name(36)))[0], 507)
