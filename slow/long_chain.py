@@ -5,59 +5,26 @@ A row grows at its 64th and 8,192nd renewals. The store refuses that once about 
 use, and a few percent later the runtime stops requests, so this needs a large server to land between.
 It takes about a minute: PROGRAM=tmp/main PORT=8091 slow/long_chain.py
 """
-import contextlib
-import http.client
-import json
 import os
-import secrets
-import subprocess
-import tempfile
-from concurrent.futures import ThreadPoolExecutor
+import sys
 
-APP_TOKEN = secrets.token_hex(32)
-ENV = {**os.environ, "APP_TOKEN": APP_TOKEN, "TOKEN_KEY": secrets.token_hex(32)}
-WORKERS = 16
-SESSIONS = 125_000  # These take just over 80% of 180 MB.
+sys.path.insert(0, os.path.join(os.path.dirname(__file__), "../test"))
+from harness import Connection, Server, expect, expect_one, name, renew, send_steadily, sign_in
+
+SESSIONS = 124_992  # These take just over 80% of 180 MB.
 
 
-@contextlib.contextmanager
-def server(data, memory):
-    process = subprocess.Popen([ENV["PROGRAM"]], env={**ENV, "DATA": data, "STET_MEMORY": memory},
-                               stdout=subprocess.PIPE, stderr=subprocess.DEVNULL)
-    try:
-        assert process.stdout.readline().startswith(b"ready")
-        yield
-    finally:
-        process.kill()
-        process.wait()
+def new_person():
+    return sign_in(name(256), "x" * 256)
 
 
-def connect():
-    return contextlib.closing(http.client.HTTPConnection("127.0.0.1", int(ENV["PORT"]), timeout=60))
+with Server(STET_MEMORY="512M") as server:
+    grant = expect_one(201, new_person())
+    expect(send_steadily([new_person() for _ in range(SESSIONS)], connections=16), {201: SESSIONS})
 
-
-def post(connection, path, token, body=None):
-    connection.request("POST", path, body and json.dumps(body), {"authorization": f"Bearer {token}"})
-    reply = connection.getresponse()
-    return reply.status, json.loads(reply.read())
-
-
-def sign_in(connection):
-    return post(connection, "/sessions", APP_TOKEN, {"user": secrets.token_hex(128), "device": "x" * 256})
-
-
-def sign_in_a_share(_):
-    with connect() as connection:
-        return all(sign_in(connection)[0] == 201 for _ in range(SESSIONS // WORKERS))
-
-
-with tempfile.TemporaryDirectory() as data, ThreadPoolExecutor(WORKERS) as pool:
-    with server(data, "512M"), connect() as connection:
-        _, grant = sign_in(connection)
-        assert all(pool.map(sign_in_a_share, range(WORKERS)))
-
-    with server(data, "180M"), connect() as connection:
-        assert sign_in(connection)[0] == 507
+    server.restart(STET_MEMORY="180M")
+    with Connection() as connection:
+        expect(connection.send(new_person())[0], 507)
         for count in range(8_200):
-            status, grant = post(connection, "/renew", grant["renewal_token"])
+            status, grant = connection.send(renew(grant))
             assert status == 200, (count, grant)

@@ -3,87 +3,39 @@
 
 It takes over a minute: PROGRAM=tmp/main PORT=8091 slow/looping_client.py
 """
-import contextlib
-import http.client
-import json
 import os
-import secrets
-import subprocess
-import tempfile
-from collections import Counter
-from concurrent.futures import ThreadPoolExecutor
+import sys
 
-APP_TOKEN = secrets.token_hex(32)
-ENV = {**os.environ, "APP_TOKEN": APP_TOKEN, "TOKEN_KEY": secrets.token_hex(32), "STET_MEMORY": "48M"}
-WORKERS = 50  # A server this small turns requests away if many more come at once.
+sys.path.insert(0, os.path.join(os.path.dirname(__file__), "../test"))
+from harness import Server, expect, expect_one, pages, send_steadily, sign_in
 
-
-@contextlib.contextmanager
-def server(**settings):
-    process = subprocess.Popen([ENV["PROGRAM"]], env={**ENV, **settings},
-                               stdout=subprocess.PIPE, stderr=subprocess.DEVNULL)
-    try:
-        assert process.stdout.readline().startswith(b"ready")
-        yield
-    finally:
-        process.kill()
-        process.wait()
-
-
-def connect():
-    return contextlib.closing(http.client.HTTPConnection("127.0.0.1", int(ENV["PORT"]), timeout=60))
-
-
-def call(connection, method, path, token, body=None):
-    headers = {"authorization": f"Bearer {token}", "content-type": "application/json"}
-    connection.request(method, path, body and json.dumps(body), headers)
-    reply = connection.getresponse()
-    return reply.status, json.loads(reply.read())
-
-
-def sign_in(connection, user):
-    return call(connection, "POST", "/sessions", APP_TOKEN, {"user": user, "device": "x" * 256})
+CONNECTIONS = 50  # A server this small turns requests away if many more come at once.
+DEVICE = "x" * 256
 
 
 def loop(user, times):
-    def one_share(_):
-        with connect() as connection:
-            return Counter(sign_in(connection, user)[0] for _ in range(times // WORKERS))
-
-    with ThreadPoolExecutor(WORKERS) as pool:
-        statuses = sum(pool.map(one_share, range(WORKERS)), Counter())
-
-    assert statuses == {201: times}, statuses
+    expect(send_steadily([sign_in(user, DEVICE)] * times, CONNECTIONS), {201: times})
 
 
-def sign_in_and_count(user):
-    """Returns how many active and ended sessions the new device's pages show."""
-    with connect() as connection:
-        status, grant = sign_in(connection, user)
-        assert status == 201, grant
-        ended, cursor = 0, ""
-        while cursor is not None:
-            _, page = call(connection, "GET", f"/sessions?from={cursor}", grant["access_token"])
-            ended, cursor = ended + len(page["ended"]), page["next"]
-
-    return len(page["active"]), ended
+def sessions_seen_by_a_new_device(user):
+    """Returns how many active and ended sessions its pages show."""
+    seen = pages(expect_one(201, sign_in(user, DEVICE)))
+    return len(seen[-1]["active"]), sum(len(page["ended"]) for page in seen)
 
 
 def nobody_is_locked_out():
-    with tempfile.TemporaryDirectory() as data, server(DATA=data):
+    with Server(STET_MEMORY="48M"):
         loop("ann", 100_000)
-        assert sign_in_and_count("ann") == (10, 1000)
-        assert sign_in_and_count("bob") == (1, 0)
+        expect(sessions_seen_by_a_new_device("ann"), (10, 1000))
+        expect(sessions_seen_by_a_new_device("bob"), (1, 0))
 
 
 def a_history_that_takes_most_of_the_memory_is_trimmed():
-    with tempfile.TemporaryDirectory() as data:
-        with server(DATA=data, MAX_HISTORY="100000", STET_MEMORY="128M"):
-            loop("ann", 50_000)
-
-        with server(DATA=data):
-            loop("ann", WORKERS)
-            assert sign_in_and_count("ann") == (10, 1000)
+    with Server(STET_MEMORY="128M", MAX_HISTORY="100000") as server:
+        loop("ann", 50_000)
+        server.restart(STET_MEMORY="48M", MAX_HISTORY="1000")
+        loop("ann", CONNECTIONS)
+        expect(sessions_seen_by_a_new_device("ann"), (10, 1000))
 
 
 a_history_that_takes_most_of_the_memory_is_trimmed()

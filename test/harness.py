@@ -220,8 +220,13 @@ def expect_one(status, request):
     return body
 
 
+def expect_each(status, requests, pool):
+    """Returns the bodies. Each of the pool's threads has one request on its way, on a new connection."""
+    return list(pool.map(lambda request: expect_one(status, request), requests))
+
+
 def expect_all(status, requests, connections=16):
-    """Returns the bodies."""
+    """Returns the bodies. It sends the requests in rounds."""
     replies = send_all(requests, connections)
     statuses = Counter(got for got, _ in replies)
     assert set(statuses) <= {status}, statuses

@@ -5,18 +5,13 @@ import secrets
 import shutil
 from concurrent.futures import ThreadPoolExecutor
 
-from harness import (Server, account, end_all, end_by_support, end_others, expect, expect_one, identify, listing, lock,
-                     pages, renew, run_until_exit, send, sign_in, unlock)
+from harness import (Server, account, end_all, end_by_support, end_others, expect, expect_each, expect_one, identify,
+                     listing, lock, pages, renew, run_until_exit, send, sign_in, unlock)
 
 
 def server(DATA="data", **settings):
     """The cases share one data folder, so each also has the sessions of those before it."""
     return Server(shows_log=True, DATA=DATA, **settings)
-
-
-def send_from(pool, status, requests):
-    """Returns the bodies. Each of the pool's threads has one request on its way."""
-    return list(pool.map(lambda request: expect_one(status, request), requests))
 
 
 def refusal(grant):
@@ -53,7 +48,7 @@ def racing_retries_agree():
         grant = first = expect_one(201, sign_in("ann"))
         for _ in range(50):
             spent = grant
-            grant, *others = send_from(pool, 200, [renew(spent)] * 16)
+            grant, *others = expect_each(200, [renew(spent)] * 16, pool)
             assert "error" not in grant and all(other == grant for other in others)
 
     with server(GRACE_PERIOD="10m"):
@@ -65,8 +60,8 @@ def the_largest_account_works():
     name = "\x01" * 256  # Each of these takes six bytes in JSON.
     longest = {"LIFETIME": "36500d", "IDLE_LIMIT": "36500d"}
     with server(MAX_DEVICES="1000", **longest), ThreadPoolExecutor(16) as pool:
-        grants = send_from(pool, 201, [sign_in(name, name, "\x02" * 64)] * 1000)
-        send_from(pool, 200, [renew(grant, name[:64]) for grant in grants])
+        grants = expect_each(201, [sign_in(name, name, "\x02" * 64)] * 1000, pool)
+        expect_each(200, [renew(grant, name[:64]) for grant in grants], pool)
         newest = expect_one(201, sign_in(name, name, name[:64]))
         for request in [listing(newest), account(name)]:
             seen = expect_one(200, request)
@@ -88,20 +83,20 @@ def the_largest_account_works():
 def the_largest_account_is_taken_back():
     name = "\x02" * 256
     with server(MAX_DEVICES="1000"), ThreadPoolExecutor(16) as pool:
-        kept, lost, *_ = send_from(pool, 201, [sign_in(name, name)] * 1000)
+        kept, lost, *_ = expect_each(201, [sign_in(name, name)] * 1000, pool)
         assert len(expect_one(200, account(name))["active"]) == 1000
         expect(send(end_by_support(name, lost)), (204, None))
         expect(send(end_all(name, keep=kept["session_id"])), (200, {"ended": 998}))
         assert len({entry["ended_at"] for entry in history(kept, active=1)[:998]}) == 1
 
-        send_from(pool, 201, [sign_in(name, name)] * 999)
+        expect_each(201, [sign_in(name, name)] * 999, pool)
         expect(send(end_others(kept)), (200, {"ended": 999}))
         assert len(history(kept, active=1)) == 1998
 
 
 def nothing_that_races_with_a_lock_gets_past_it():
     with server(MAX_DEVICES="1000"), ThreadPoolExecutor(65) as pool:
-        grants = send_from(pool, 201, [sign_in("di")] * 1000)
+        grants = expect_each(201, [sign_in("di")] * 1000, pool)
         sign_ins, renewals = [], []
         for i in range(32):
             if i == 16:
@@ -123,7 +118,7 @@ def nothing_that_races_with_a_lock_gets_past_it():
 
 def a_long_history_is_trimmed_by_the_next_sign_in():
     with server(MAX_HISTORY="100000"), ThreadPoolExecutor(16) as pool:
-        send_from(pool, 201, [sign_in("cy")] * 5009)
+        expect_each(201, [sign_in("cy")] * 5009, pool)
         last = expect_one(201, sign_in("cy"))
 
     with server():
