@@ -158,7 +158,7 @@ These are about changes, so they say nothing of rows that were saved before a ru
 ## What's only tested
 - HTTP and JSON: which handler and kind of token each route has, reading the bearer token, and turning a decision into a status and a body. So it's tested that a retry's reply is the same byte for byte, and that an outsider is sent the same bytes whether or not someone else has signed in.
 - That a locked person's sign-in gets 403, that nothing but `/account/unlock` lifts a lock, and that `GET /account` shows the named person's list and lock.
-- Everything under Memory, whose sizes are measured. test/any_full_server.py fills 48 MB in drawn ways, and checks that devices renew, accounts of up to 1,000 devices are taken back, and sessions are deleted. Other scripts sign everyone out of a full 64 MB, use deleted sessions' room again, and open data that's too large for the server. Those that move its clock need Linux on x86-64.
+- Everything under Memory, whose sizes are measured. test/filled_in_random_ways.py fills 48 MB in drawn ways, and checks that devices renew, accounts of up to 1,000 devices are taken back, and sessions are deleted. Other scripts sign everyone out of a full 64 MB, use deleted sessions' room again, and open data that's too large for the server. Those that move its clock need Linux on x86-64.
 - That a bad location or body gets 400 and spends no token, that a location outlasts a restart, and that data from before locations opens.
 - That a forged signature fails its check, and that no token is saved or logged. No location is logged either.
 - Reading the settings, their defaults, and refusing a short secret.

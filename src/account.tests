@@ -325,8 +325,8 @@ test "a repeated idempotency key skips none of these calls" {
   })
 }
 
-// This shortage leaves the store no reserve at all. test/full_memory.py fills real memory, and also
-// locks someone who has no session.
+// This shortage leaves the store no reserve at all. test/every_route_when_full.py fills real
+// memory, and also locks someone who has no session.
 test "large accounts can be taken back when memory is too full for sign-ins" {
   set_time_limit(120s)
   scenarios.run(main.main, settings: secrets + ["MAX_DEVICES=100"], () => {

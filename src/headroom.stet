@@ -2,7 +2,8 @@
 //
 // Once 75% of memory is in use, the runtime gives each request only about a hundredth of it, and
 // soon after that none. An ending takes memory and mustn't be refused, so whatever may be refused
-// stops well short of that mark. The sizes are measured, and test/any_full_server.py tries them.
+// stops well short of that mark. The sizes are measured, and test/filled_in_random_ways.py tries
+// them.
 import error
 import runtime
 import serving

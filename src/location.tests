@@ -190,7 +190,7 @@ test "whatever fails, a location is saved exactly when its renewal is" {
   })
 }
 
-// test/full_memory.py does this with real memory.
+// test/every_route_when_full.py does this with real memory.
 test "a renewal works when memory is too full for sign-ins" {
   with_server(() => {
     var a = sign_in("ann", "a"), b = sign_in_at("ann", "b", "Lyon")

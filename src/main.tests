@@ -563,7 +563,7 @@ test "an ended session is listed for 365 days, and then deleted" {
   })
 }
 
-// test/overfull.py does this with real memory.
+// test/opening_oversized_data.py does this with real memory.
 test "when memory is overrun, endings stay unsaved and sessions are still deleted on time" {
   with_server(() => {
     phones = List.filled_by(20, i => sign_in("user {i}"))

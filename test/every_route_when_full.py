@@ -2,7 +2,7 @@
 """Renews and takes back large accounts, on a server whose memory is too full for sign-ins.
 
 To try 1,000 devices on a server of another size, run it by hand:
-PROGRAM=tmp/main PORT=8091 test/full_memory.py 1000M
+PROGRAM=tmp/main PORT=8091 test/every_route_when_full.py 1000M
 """
 import itertools
 import sys

@@ -3,7 +3,7 @@
 
 Whatever came before, devices renew, people are signed out, a lock works unless there are many, and a
 year later the sessions are gone and others take their room. To try other draws, name their seeds:
-PROGRAM=tmp/main PORT=8091 test/any_full_server.py 4 5 6
+PROGRAM=tmp/main PORT=8091 test/filled_in_random_ways.py 4 5 6
 """
 import random
 import sys
