@@ -7,8 +7,8 @@ import server/http { Request }
 import server/saved_state { Database }
 import server/verbs { Verbs }
 import ./callers { Application, Bearer }
-import ./headroom
 import ./listing { Listing }
+import ./memory
 import ./replies { Ended }
 import ./session { Reason, User }
 import ./state { State, database }
@@ -89,12 +89,9 @@ fn lock(app: Application, target: Person) -> Ended {
     State.lock(user: target.user) returned result.ended and Database.change returned _
   }
 
-  most_locks = headroom.most_locks(database.state())
+  most_locks = memory.most_locks(database.state())
   database.change(app.by, (state, tx) => {
-    if state.locks.size() >= most_locks and not state.locks.has(target.user) {
-      fail headroom.refusal()
-    }
-
+    memory.check_lock(state, target.user, most_locks)
     tx.allow_when_full()
     Ended { ended: state.lock(target.user, tx.now) }
   })

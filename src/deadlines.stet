@@ -5,24 +5,18 @@
 import runtime
 import tasks
 import server/rules
-import ./headroom
+import ./memory
 import ./state { database, handle_due }
 
 pub fn delete_old_sessions() {
-  keep_handling(() => database.state().over_for_a_year(Clock.now(), batch_size()))
+  keep_handling(() => database.state().over_for_a_year(Clock.now(), memory.batch_size()))
 }
 
 pub fn save_endings() {
   keep_handling(() => {
-    // An ending takes memory, and the session is over whether or not it's saved.
-    if headroom.is_overrun() { return [] }
-    database.state().past_deadline(Clock.now(), batch_size())
+    if not memory.may_save_deadlines() { return [] }
+    database.state().past_deadline(Clock.now(), memory.batch_size())
   })
-}
-
-// A change needs about 5 KB for each session.
-fn batch_size() -> Int {
-  if headroom.is_overrun() { 8 } else { 100 }
 }
 
 // If a change fails, as on a full disk, the server logs that and starts the job again.

@@ -1,15 +1,5 @@
-// Everyone's sessions, by how much memory they take and when they fall due. Each is in the index
-// `due` or `ended`, under its footprint, so that adding those up needs no index of its own.
+// Finding the sessions that are due. The indexes go by footprint first, so each one is searched.
 part of state
-
-// Adds up the footprints of the sessions that have no saved ending, without visiting them.
-pub fn State.open_footprint(self) -> Int { @footprint_in(it => it.due) }
-
-pub fn State.ended_footprint(self) -> Int { @footprint_in(it => it.ended) }
-
-fn State.footprint_in(self, index: pure fn(SessionIndexes) -> store.Index<(Int, Moment)>) -> Int {
-  footprint.all.sum(size => size * @sessions.all_by(index).under(size).count())
-}
 
 // Returns the ids of up to `count` sessions that have reached a deadline, and have no saved ending.
 pub fn State.past_deadline(self, now: Moment, count: Int) -> List<Text> {
@@ -29,7 +19,7 @@ fn State.ids_through(
   count: Int,
 ) -> List<Text> {
   var ids = List<Text>()
-  for size in footprint.all {
+  for size in memory.all_footprints {
     ids += @sessions.all_by(index).under(size).through((size, time)).limit(count - ids.size).keys()
   }
 

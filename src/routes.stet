@@ -8,9 +8,8 @@ import server/http { Created, Reply, Request, Response }
 import server/saved_state { Database }
 import server/verbs { Verbs }
 import ./callers { Application, Bearer, Device, Renewer }
-import ./footprint
-import ./headroom
 import ./listing { Listing }
+import ./memory
 import ./policy { Policy }
 import ./replies { Ended, Identity }
 import ./session { DeviceName, Location, Position, Renewal, Session, User }
@@ -101,19 +100,13 @@ fn start(app: Application, request: Request, new: NewSession) -> Response {
 
   id = codec.hex(Random.bytes(16))
   first = sign(id, 0)
-  is_full = headroom.is_reached(database.state())
+  is_full = memory.is_full(database.state())
   has_key = request.header_bytes("idempotency-key") is not none
-  key_size = if has_key { footprint.of_idempotency_key } else { 0 }
   response = database.write(request, app.by, (state, tx) => {
     if state.locks.has(new.user) { fail callers.account_locked() }
     before = copy state.sessions
     session = state.start(id, new.user, new.device, tx.now, policy(), new.location)
-
-    // A full server only takes a sign-in that forgets as much as it adds.
-    if is_full and state.sessions.total_change(before, footprint.of) + key_size > 0 {
-      fail headroom.refusal()
-    }
-
+    memory.check_sign_in(before, state.sessions, has_key, is_full)
     tx.mark_response_secret()
     Created(grant(first, session)).respond()
   })
@@ -183,11 +176,13 @@ fn renew(caller: Renewer, raw: http.Body, parsed: http.Later<Whereabouts>) -> Gr
   presented = caller.token
   body = read_body(raw, parsed)
   replacement = sign(presented.session_id, presented.position + 1)
-  is_low = body.location() is not none and headroom.is_reached(database.state())
-  answer = save_renewal(caller, body, may_grow: not is_low) catch e {
+
+  // Only a location needs room, so a renewal without one doesn't ask.
+  is_full = body.location() is not none and memory.is_full(database.state())
+  answer = save_renewal(caller, body, is_full) catch e {
     // Memory may have filled up since, and the device is still owed its tokens.
-    if e.cause is not :no_memory or not e.had_no_effect() { fail e }
-    save_renewal(caller, body, may_grow: false)
+    if not memory.was_short(e) { fail e }
+    save_renewal(caller, body, is_full: true)
   }
 
   (renewal, session) = answer else fail callers.unknown_session()
@@ -197,35 +192,28 @@ fn renew(caller: Renewer, raw: http.Body, parsed: http.Later<Whereabouts>) -> Gr
   }
 }
 
-// Unless the row may grow, a location that's longer than the old one is left out.
-//
 // This isn't a `database.write`, which would discard the ending along with the refusal, and would
 // let an idempotency key answer for a spent token.
-fn save_renewal(caller: Renewer, body: RenewalBody, may_grow: Bool) -> (Renewal, Session)? {
+fn save_renewal(caller: Renewer, body: RenewalBody, is_full: Bool) -> (Renewal, Session)? {
   // The decision is about the token that was presented.
   claim before State.renew(_, session_id, position, _, _, _) {
     session_id == caller.token.session_id and position == caller.token.position
   }
 
-  // Its location is the one in the body, which is left out only if the row may not grow.
+  // Its location is the one in the body, which is left out only if memory is full.
   claim before State.renew(_, _, _, _, _, saved) {
-    if body is :valid(sent) {
-      saved == sent or (saved is none and not may_grow)
-    } else {
-      saved is none
-    }
+    if body is :valid(sent) { saved == sent or (saved is none and is_full) } else { saved is none }
   }
 
-  (id, location) = (caller.token.session_id, body.location())
+  (id, sent) = (caller.token.session_id, body.location())
   database.change(caller.by, (state, tx) => {
     // It goes by the change's own time, and the operator's settings.
     claim before State.renew(_, _, _, now, limits, _) {
       now == old tx.now and policy() returned limits
     }
 
-    fits = may_grow or size_of(location) <= size_of(state.sessions.get(id)?.location)
-    renewed =
-      state.renew(id, caller.token.position, tx.now, policy(), if fits { location } else { none })
+    location = memory.location_to_save(state, id, sent, is_full)
+    renewed = state.renew(id, caller.token.position, tx.now, policy(), location)
 
     // A bad body undoes a renewal, but a spent token is forgiven or caught whatever comes with it.
     if renewed is some((:replaced, _)) and body is :invalid(problem) { fail problem }
@@ -233,8 +221,6 @@ fn save_renewal(caller: Renewer, body: RenewalBody, may_grow: Bool) -> (Renewal,
     renewed
   })
 }
-
-fn size_of(location: Location?) -> Int { location?.size else 0 }
 
 fn identify(device: Device, request: Request) -> Identity {
   claim if succeeds { replies.identify returned result }

@@ -3,14 +3,18 @@ import json { Json }
 import server/store
 import ./policy { Policy, access_period }
 
+// These are in bytes.
+pub const longest_name = 256
+pub const longest_location = 64
+
 // The application's own name for a person, compared byte for byte.
-pub type User = Text where 1 <= it.size <= 256
+pub type User = Text where 1 <= it.size <= longest_name
 
 // What a person recognizes a device by, such as "Firefox on Linux". Two devices may share one.
-pub type DeviceName = Text where 1 <= it.size <= 256
+pub type DeviceName = Text where 1 <= it.size <= longest_name
 
 // Where a device is said to be, such as "Lyon, France". Nothing checks that it's true.
-pub type Location = Text where 1 <= it.size <= 64
+pub type Location = Text where 1 <= it.size <= longest_location
 
 // A token's place in its chain. The first is 0, and each replacement is one further on.
 pub type Position = Int where it >= 0

@@ -4,13 +4,15 @@ part due, lookups, rules, takeback
 import settings
 import server/saved_state { Tx }
 import server/store
-import ./footprint
+import ./memory
 import ./policy { DeviceCap, HistoryCap, Policy, history_period }
 import ./session { DeviceName, Location, Position, Reason, Renewal, Session, User }
 
+// The sessions, by id.
+pub type Sessions = store.Table<Text, Session, store.InMemory, SessionIndexes>
+
 pub type State {
-  // by id
-  pub readonly sessions: store.Table<Text, Session, store.InMemory, SessionIndexes> = store.Table(),
+  pub readonly sessions: Sessions = store.Table(),
 
   // The users whose sign-in still has endings to forget, and when the next batch is due.
   pub readonly trimming: store.Table<Text, Moment, store.InMemory, TrimIndexes> = store.Table(),
@@ -30,30 +32,18 @@ pub data SessionIndexes {
   history: store.Index<(Text, Text)>,  // the others, by user and by `place`
   due: store.Index<(Int, Moment)>,     // the open ones, by footprint and by deadline
   ended: store.Index<(Int, Moment)>,   // the others, by footprint and by when they ended
-  room: store.Index<Text>,             // the open ones again, each under the room that it will need
+  padding: store.Index<Text>,          // the open ones again, only to take up room (memory.stet)
 }
 
-// A full store refuses a change that adds more than a few KB, even with `allow_when_full`. So an
-// open session takes up as much as its ending will add, and ending any number of them adds nothing.
-const room_for_ending: Text = " ".repeat(64)
-
-// A row grows by a byte as its position reaches each of these. It holds that room too, so that a
-// store that's too full for even one more byte still takes a renewal.
-const longer_positions: [Int; 5] = [1 << 6, 1 << 13, 1 << 20, 1 << 27, 1 << 34]
-
-fn room_for_renewals(position: Position) -> Text {
-  " ".repeat(longer_positions.count(it => position < it))
-}
-
-SessionIndexes is store.Indexes<Text, Session> {
+pub SessionIndexes is store.Indexes<Text, Session> {
   fn add_keys(edit self, id: Text, session: Session) {
     if session.ending is some(ending) {
       @history.add((session.user, place(ending.at, id)))
-      @ended.add((footprint.of(session), ending.at))
+      @ended.add((memory.footprint(session), ending.at))
     } else {
       @open.add(session.user)
-      @room.add(room_for_ending + room_for_renewals(session.position))
-      @due.add((footprint.of(session), session.deadline()))
+      @padding.add(memory.padding(session))
+      @due.add((memory.footprint(session), session.deadline()))
     }
   }
 }

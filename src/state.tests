@@ -60,15 +60,15 @@ test "sessions of any size are counted and found, and ending them takes no more 
   for i, it in samples + [longest] {
     session = Session(it.user, it.device, at(0s), Policy {}, it.location)
     state.sessions.insert("{i}", session)
-    total += footprint.of(session)
+    total += memory.footprint(session)
   }
 
-  expect (state.open_footprint(), state.ended_footprint()) == (total, 0)
+  expect (memory.open_footprint(state), memory.ended_footprint(state)) == (total, 0)
   for i, it in samples {
     if it.is_ended { _ = state.end(it.user, "{i}", :revoked, at(1s)) }
   }
 
-  expect state.open_footprint() + state.ended_footprint() == total
+  expect memory.open_footprint(state) + memory.ended_footprint(state) == total
   expect state.past_deadline(at(24h * 14), 1 << 20).size == samples.count(it => not it.is_ended) + 1
   expect Set.of(state.over_for_a_year(at(24h * 379), 1 << 20)).size == samples.size + 1
   expect state.over_for_a_year(at(24h * 379), 2).size == min(samples.size + 1, 2)
