@@ -1,6 +1,32 @@
-// Finding one person's sessions. The claims leave each answer no freedom, and mention nobody else's
-// sessions, which is what privacy.stet relies on.
+// Counting and finding one person's sessions. The claims on the lists leave each answer no freedom,
+// and mention nobody else's sessions, which is what privacy.stet relies on.
 part of state
+
+fn State.open_count(self, user: Str) -> Int {
+  // The index misses no session, and counts no other. The store stops counting at 2^50.
+  claim result == min(@unended(user).size(), 1 << 50)
+
+  @sessions.count_by(it => it.open, user)
+}
+
+// Counts the user's saved endings, without visiting them. The store doesn't tell a proof what the
+// count of an index's range is.
+fn State.history_size(self, user: Str) -> Int {
+  @sessions.all_by(it => it.history).under(user).count()
+}
+
+spec fn State.unended(self, user: Str) -> SpecMap<Text, Session> {
+  @sessions.contents().filter((_, it) => it.user == user and it.ending is none)
+}
+
+// The devices that the user is signed in on. This goes by the rows themselves, and not by an index.
+spec fn State.active_sessions(self, user: Str, now: Moment) -> SpecMap<Text, Session> {
+  @sessions.contents().filter((_, it) => it.user == user and it.is_active(now))
+}
+
+spec fn State.active_count(self, user: Str, now: Moment) -> Int {
+  @active_sessions(user, now).size()
+}
 
 // Only claims call this, and only of a session that has ended.
 pub fn place_of(row: (Text, Session)) -> Text { place(row.1.ending?.at else Moment.epoch(), row.0) }

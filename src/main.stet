@@ -10,12 +10,11 @@ import server/jobs
 import server/saved_state
 import ./account
 import ./callers { Bearer }
-import ./deadlines
 import ./harms
 import ./policy { Policy }
 import ./privacy
 import ./routes
-import ./state { database, trim_more }
+import ./state { database, delete_old_sessions, save_endings, trim_more }
 import ./tokens { Signer }
 
 // No other route can hand out a token.
@@ -24,8 +23,8 @@ claim never uses Signer.sign except [routes.start, routes.renew]
 fn add_routes(edit router: http.Router<Bearer>) {
   routes.add_routes(edit router)
   account.add_routes(edit router)
-  router.background(() => deadlines.delete_old_sessions())
-  router.background(() => deadlines.save_endings())
+  router.background(() => delete_old_sessions())
+  router.background(() => save_endings())
   router.background(() => jobs.when_due(database, s => s.trimming.times(it => it.due), trim_more))
   router.health("/healthz", () => true)
 }

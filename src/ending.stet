@@ -1,5 +1,31 @@
-// The changes that take a whole account back from a thief.
+// Ending one session, and taking a whole account back from a thief.
 part of state
+
+// Returns false if the user has no such session.
+pub fn State.end(edit self, user: Str, id: Str, reason: Reason, now: Moment) -> Bool {
+  // A person can end any session of their own, and nobody else's.
+  claim result == ((old @sessions).row(id) is some(was) and was.user == user)
+
+  // It ends now and for this reason, unless it was over already.
+  claim if result {
+    (old @sessions).row(id) is some(was) and @sessions.row(id) == was.ended(reason, now)
+  }
+
+  claim if result {
+    @sessions.row(id) is some(ended) and ended.ending is not none
+  }
+
+  claim if not result { @sessions.row(id) == (old @sessions).row(id) }
+
+  // Their other devices stay as they are.
+  claim @sessions.differs_only_at(old @sessions, id)
+
+  var session = @sessions.get(id) else return false
+  if session.user != user { return false }
+  session.end(reason, now)
+  @save(id, session)
+  true
+}
 
 // Whether the sessions are those of `was`, with each of the user's ended except an active `keep`.
 pub spec fn State.has_ended_all(
