@@ -5,18 +5,18 @@
 part of state
 
 pub fn delete_old_sessions() {
-  keep_handling(() => database.state().over_for_a_year(Clock.now(), memory.batch_size()))
+  work_through(() => database.state().over_for_a_year(Clock.now(), memory.batch_size()))
 }
 
 pub fn save_endings() {
-  keep_handling(() => {
+  work_through(() => {
     if not memory.may_save_deadlines() { return [] }
     database.state().past_deadline(Clock.now(), memory.batch_size())
   })
 }
 
 // If a change fails, as on a full disk, the server logs that and starts the job again.
-fn keep_handling(next_batch: fn() -> List<Text>) {
+fn work_through(next_batch: fn() -> List<Text>) {
   if runtime.read(:jobs_paused) == 1 { return }
   loop {
     ids = next_batch()
@@ -35,41 +35,41 @@ fn keep_handling(next_batch: fn() -> List<Text>) {
         }
 
         // A sign-in or the other job may have removed it since.
-        if state.sessions.has(id) { handle_due(edit state, edit tx, id) }
+        if state.sessions.has(id) { state.delete_or_settle(id, tx.now) }
       }
     })
   }
 }
 
-// The step for a session that `past_deadline` or `over_for_a_year` has found.
-pub fn handle_due(edit state: State, edit tx: Tx, id: Str) {
+// Both jobs' step, for a session that `past_deadline` or `over_for_a_year` has found.
+fn State.delete_or_settle(edit self, id: Str, now: Moment) {
   // It deletes any session that has been over for 365 days, even if there was never room to save
   // its ending. Otherwise it saves the ending that a deadline has brought.
-  claim if (old state).sessions.row(id) is some(was) {
-    if was.as_of(tx.now).ending is some(ending) and tx.now >= ending.at + 24h * 365 {
-      state.sessions.row(id) is none
+  claim if (old @sessions).row(id) is some(was) {
+    if was.as_of(now).ending is some(ending) and now >= ending.at + 24h * 365 {
+      @sessions.row(id) is none
     } else {
-      state.sessions.row(id) == was.as_of(tx.now)
+      @sessions.row(id) == was.as_of(now)
     }
   }
 
-  claim state.sessions.differs_only_at((old state).sessions, id)
+  claim @sessions.differs_only_at(old @sessions, id)
 
-  session = state.sessions.get(id) else panic("a session that's due is there")
-  if session.ending_by(tx.now) is some(ending) and tx.now >= ending.at + history_period {
-    state.sessions.remove(id)
+  session = @sessions.get(id) else panic("a session that's due is there")
+  if session.ending_by(now) is some(ending) and now >= ending.at + history_period {
+    @sessions.remove(id)
   } else {
-    state.settle(id, tx.now)
+    @settle(id, now)
   }
 }
 
-// Returns the ids of up to `count` sessions that have reached a deadline, and have no saved ending.
-pub fn State.past_deadline(self, now: Moment, count: Int) -> List<Text> {
+// Returns the ids of up to `count` open sessions that have reached a deadline.
+fn State.past_deadline(self, now: Moment, count: Int) -> List<Text> {
   @ids_through(it => it.due, now, count)
 }
 
 // Returns the ids of up to `count` sessions that have been over for 365 days.
-pub fn State.over_for_a_year(self, now: Moment, count: Int) -> List<Text> {
+fn State.over_for_a_year(self, now: Moment, count: Int) -> List<Text> {
   saved = @ids_through(it => it.ended, now - history_period, count)
   saved + @past_deadline(now - history_period, count - saved.size)
 }

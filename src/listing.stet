@@ -1,7 +1,7 @@
 // A person's sessions, as they're shown to that person or to the application.
 import json { Json }
 import ./session { Reason, Session }
-import ./state { State, place }
+import ./state { State, history_key }
 
 pub data Entry {
   id: Text,
@@ -36,10 +36,10 @@ spec fn Entry.describes(self, state: State, user: Str, current_id: Str?, now: Mo
     and @reason == session.as_of(now).ending?.reason
 }
 
-// A cursor is the place of the last ending on a page. Any other text gets the first page.
+// A cursor is the history key of the last ending on a page. Any other text gets the first page.
 pub fn page_end(cursor: Str) -> Text {
-  after_every_place = "g"
-  if Moment.from_sort_key(cursor.first_bytes(16)) is none { after_every_place } else { cursor }
+  after_every_key = "g"
+  if Moment.from_sort_key(cursor.first_bytes(16)) is none { after_every_key } else { cursor }
 }
 
 // `current_id` is the session that asked, or none for the application.
@@ -83,23 +83,23 @@ fn arrange(entries: [Entry], end: Str) -> Listing {
 
   // A cursor says nothing that the page doesn't.
   claim result.ended.size <= 50
-  claim if result.next is not none { result.next == result.ended.last()?.place() }
+  claim if result.next is not none { result.next == result.ended.last()?.history_key() }
 
   var active = entries.filter(it => it.reason is none)
   active.sort_by(it => it.renewed_at)
   active.reverse()
 
-  // This is the order of their places, without making a text for each comparison.
-  var ended = entries.filter(it => it.place() is some(at) and at < end)
+  // This is the order of their keys, without making a text for each comparison.
+  var ended = entries.filter(it => it.history_key() is some(key) and key < end)
   ended.sort_by(it => (it.ended_at else Moment.epoch(), it.id[..]))
   ended.reverse()
 
-  next = if ended.size > page_size { ended[page_size - 1].place() } else { none }
+  next = if ended.size > page_size { ended[page_size - 1].history_key() } else { none }
   ended.truncate(page_size)
   Listing { active, ended, next }
 }
 
-fn Entry.place(self) -> Text? { place(try @ended_at, @id) }
+fn Entry.history_key(self) -> Text? { history_key(try @ended_at, @id) }
 
 fn entry(id: Str, session: Session, current_id: Str?, now: Moment) -> Entry {
   ending = session.ending_by(now)

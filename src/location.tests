@@ -25,8 +25,8 @@ fn bad_bodies() -> List<Text> {
     "null",
     "[]",
     `"Oslo"`,
-    `{"place": "Oslo"}`,
-    `{"location": "Oslo", "place": 1}`,
+    `{"city": "Oslo"}`,
+    `{"location": "Oslo", "city": 1}`,
   ]
 
   bad_locations.map(bad => `{"location":` + bad + "}") + others
@@ -34,7 +34,7 @@ fn bad_bodies() -> List<Text> {
 
 // Returns each device in one section of a page, with its location in JSON, as in
 // `a "Lyon", b null`.
-fn places(page: Reply, section: Str = "active") -> Text {
+fn locations(page: Reply, section: Str = "active") -> Text {
   entries = List.filled_by(page.int_at("{section}.size"), i => {
     "{page.text_at("{section}.{i}.device")} {page.json_at("{section}.{i}.location")}"
   })
@@ -52,7 +52,7 @@ test "a sign-in's location is in the list and the account, and in no other reply
     a = sign_in_at("ann", "a", "Lyon, France")
     expect sign_in("ann", "b").status() == 201 and sign_in_with_json("c", "null").status() == 201
     for page in [using(a).get("/sessions"), account_of("ann")] {
-      expect places(page) == `c null, b null, a "Lyon, France"`
+      expect locations(page) == `c null, b null, a "Lyon, France"`
     }
 
     identity = using(a).get("/session")
@@ -85,19 +85,19 @@ test "a renewal's location replaces the old one, and one without keeps it" {
     before = account_of("ann")
     a = renew_at(a, "Zürich")
     after = using(a).get("/sessions")
-    expect places(after) == `a "Zürich", b "Oslo"` and not a.contains("location")
+    expect locations(after) == `a "Zürich", b "Oslo"` and not a.contains("location")
     for field in ["device", "started_at", "expires_at"] {
       expect after.text_at("active.0.{field}") == before.text_at("active.1.{field}")
     }
 
     for body in ["", "\{}", `{"location": null}`] {
       a = renew(a, body)
-      expect a.status() == 200 and places(using(a).get("/sessions")) == `a "Zürich", b "Oslo"`
+      expect a.status() == 200 and locations(using(a).get("/sessions")) == `a "Zürich", b "Oslo"`
     }
 
     kill()
     start([])
-    expect places(using(a).get("/sessions")) == `a "Zürich", b "Oslo"`
+    expect locations(using(a).get("/sessions")) == `a "Zürich", b "Oslo"`
   })
 }
 
@@ -110,7 +110,7 @@ test "a renewal with a bad body spends no token" {
     }
 
     wait(1m)  // so that this can't pass as a retry
-    expect places(using(renew_at(a, "Oslo")).get("/sessions")) == `a "Oslo"`
+    expect locations(using(renew_at(a, "Oslo")).get("/sessions")) == `a "Oslo"`
   })
 }
 
@@ -121,12 +121,13 @@ test "a location has no say in which device makes way, and stays once its sessio
     c = sign_in_at("ann", "c", "Oslo")
     expect refusal(renew_at(b, "Bern")) == "device_limit"
     page = using(c).get("/sessions")
-    expect places(page, "ended") == `b "Oslo"` and page.text_at("ended.0.reason") == "device_limit"
+    expect locations(page, "ended") == `b "Oslo"`
+      and page.text_at("ended.0.reason") == "device_limit"
 
     // The two that end together are in the order of their ids.
     expect lock_account("ann").int_at("ended") == 2
     locked = account_of("ann")
-    expect places(locked, "ended") is `a "Rome", c "Oslo", b "Oslo"`
+    expect locations(locked, "ended") is `a "Rome", c "Oslo", b "Oslo"`
       | `c "Oslo", a "Rome", b "Oslo"`
     expect [0, 1].all(i => locked.text_at("ended.{i}.reason") == "account_locked")
   })
@@ -136,7 +137,7 @@ test "a device doesn't move someone else's that has the same name" {
   with_server(() => {
     (ann, bob) = (sign_in_at("ann", "phone", "Lyon"), sign_in_at("bob", "phone", "Lyon"))
     before = using(ann).get("/sessions")
-    expect places(using(renew_at(bob, "Oslo")).get("/sessions")) == `phone "Oslo"`
+    expect locations(using(renew_at(bob, "Oslo")).get("/sessions")) == `phone "Oslo"`
     expect using(ann).get("/sessions").body == before.body
   })
 }
@@ -160,7 +161,7 @@ test "a copied token ends its chain and doesn't move it, whatever its body" {
     body = each(`{"location": "Oslo"}`, `{"location": ""}`, "junk")
     expect refusal(renew(first, body)) == "token_reused"
     expect refusal(renew(second, body)) == "token_reused"
-    expect places(account_of("ann"), "ended") == `a "Rome"`
+    expect locations(account_of("ann"), "ended") == `a "Rome"`
   })
 }
 
@@ -173,7 +174,7 @@ test "devices that renew at the same time each get their own location" {
 
     expect lyon.status() == 200 and rome.body == lyon.body
     expect renew(oslo).status() == 200
-    expect places(account_of("ann")) is `b "Oslo", a "Lyon"` | `b "Oslo", a "Rome"`
+    expect locations(account_of("ann")) is `b "Oslo", a "Lyon"` | `b "Oslo", a "Rome"`
   })
 }
 
@@ -185,7 +186,7 @@ test "whatever fails, a location is saved exactly when its renewal is" {
     power_loss()
     start([])
     was_saved = json.parse(stored_rows("sessions")[0].value).at("position").int() == 1
-    expect places(account_of("ann")) == if was_saved { `a "Zürich"` } else { `a "Lyon"` }
+    expect locations(account_of("ann")) == if was_saved { `a "Zürich"` } else { `a "Lyon"` }
     if reply.end is :status(200) { expect was_saved }
   })
 }
@@ -199,10 +200,10 @@ test "a renewal works when memory is too full for sign-ins" {
     expect renew(a, "junk").status() == 400
     a = renew_at(a, each(copy longest, "x"))
     b = renew_at(b, "Oslo")  // This takes no more room than the old one.
-    expect places(using(a).get("/sessions")) == `b "Oslo", a null`
+    expect locations(using(a).get("/sessions")) == `b "Oslo", a null`
 
     runtime.simulate_memory_shortage(false)
-    expect places(using(renew_at(a, "Rome")).get("/sessions")) == `a "Rome", b "Oslo"`
+    expect locations(using(renew_at(a, "Rome")).get("/sessions")) == `a "Rome", b "Oslo"`
   })
 }
 
@@ -236,12 +237,12 @@ const old_token: Text = "renewal_7af1985d77e87a762c1c791fae1f5ca9_0."
 test "data from before locations opens with none, and its tokens work" {
   scenarios.run(main.main, settings: secrets, files: [("data/state.1", old_journal)], () => {
     before = account_of("ann")
-    expect places(before) == "a null" and places(before, "ended") == "b null"
+    expect locations(before) == "a null" and locations(before, "ended") == "b null"
 
     a = bearing(old_token).post("/renew", `{"location": "Lyon"}`)
     kill()
     start([])
     after = using(a).get("/sessions")
-    expect places(after) == `a "Lyon"` and after.json_at("ended") == before.json_at("ended")
+    expect locations(after) == `a "Lyon"` and after.json_at("ended") == before.json_at("ended")
   })
 }

@@ -4,7 +4,7 @@ part of state
 
 fn State.open_count(self, user: Str) -> Int {
   // The index misses no session, and counts no other. The store stops counting at 2^50.
-  claim result == min(@unended(user).size(), 1 << 50)
+  claim result == min(@open_rows(user).size(), 1 << 50)
 
   @sessions.count_by(it => it.open, user)
 }
@@ -15,7 +15,7 @@ fn State.history_size(self, user: Str) -> Int {
   @sessions.all_by(it => it.history).under(user).count()
 }
 
-spec fn State.unended(self, user: Str) -> SpecMap<Text, Session> {
+spec fn State.open_rows(self, user: Str) -> SpecMap<Text, Session> {
   @sessions.contents().filter((_, it) => it.user == user and it.ending is none)
 }
 
@@ -28,24 +28,27 @@ spec fn State.active_count(self, user: Str, now: Moment) -> Int {
   @active_sessions(user, now).size()
 }
 
-// Only claims call this, and only of a session that has ended.
-pub fn place_of(row: (Text, Session)) -> Text { place(row.1.ending?.at else Moment.epoch(), row.0) }
+// Only claims call this, and only of a session that has ended. It isn't a `spec fn` because a text
+// can grow too long to build, and a claim can only suppose that a plain function `returns`.
+pub fn history_key_of(row: (Text, Session)) -> Text {
+  history_key(row.1.ending?.at else Moment.epoch(), row.0)
+}
 
-// Whether this is a stored session of the user's, with no saved ending.
+// Whether this is one of the user's open sessions.
 pub spec fn State.has_open(self, user: Str, row: (Text, Session)) -> Bool {
   @sessions.row(row.0) == row.1 and row.1.user == user and row.1.ending is none
 }
 
-// Whether this is a stored session of the user's, whose saved ending has a place before `end`.
-pub spec fn State.has_ended(self, user: Str, row: (Text, Session), end: Str) -> Bool {
+// Whether this is a stored session of the user's, whose saved ending has a key before `end`.
+pub spec fn State.has_ending_before(self, user: Str, row: (Text, Session), end: Str) -> Bool {
   @sessions.row(row.0) == row.1
     and row.1.user == user
     and row.1.ending is not none
-    and place_of(row) returns _
-    and place_of(row) < end
+    and history_key_of(row) returns _
+    and history_key_of(row) < end
 }
 
-// Returns the user's sessions that have no saved ending. Some may have just reached a deadline.
+// Returns the user's open sessions. Some may have just reached a deadline.
 pub fn State.open_sessions(self, user: Str) -> List<(Text, Session)> {
   // It has all of them and nobody else's, in the order of their ids.
   claim every row in result { @has_open(user, row) }
@@ -60,35 +63,38 @@ pub fn State.open_sessions(self, user: Str) -> List<(Text, Session)> {
   @sessions.all_with_key(it => it.open, user).to_list()
 }
 
-// Returns the latest of the user's sessions whose saved ending has a place before `end`.
+// Returns the latest of the user's sessions whose saved ending has a key before `end`.
 pub fn State.history(self, user: Str, end: Str, limit: u8) -> List<(Text, Session)> {
   // They're the user's own, latest first.
   claim result.size <= limit
-  claim every row in result { @has_ended(user, row, end) }
-  claim every i in 0..result.size, j in 0..i { place_of(result[i]) < place_of(result[j]) }
+  claim every row in result { @has_ending_before(user, row, end) }
+  claim every i in 0..result.size, j in 0..i {
+    history_key_of(result[i]) < history_key_of(result[j])
+  }
 
   // One is left out only if the limit was reached with later ones.
   claim every id: Text {
     if @sessions.row(id) is some(session)
-        and @has_ended(user, (id, session), end)
+        and @has_ending_before(user, (id, session), end)
         and not result.has((id, session)) {
-      result.size == limit and every row in result { place_of((id, session)) <= place_of(row) }
+      result.size == limit
+        and every row in result { history_key_of((id, session)) <= history_key_of(row) }
     }
   }
 
   walk = @sessions.all_by(it => it.history).under(user).before((user, end)).reversed()
   prove every id: Text {
-    if @sessions.row(id) is some(session) and @has_ended(user, (id, session), end) {
+    if @sessions.row(id) is some(session) and @has_ending_before(user, (id, session), end) {
       walk.plan.rows.has(id)
     }
   }
 
   rows = walk.limit(limit).to_list()
-  prove every row in rows { @has_ended(user, row, end) }
-  prove every i in 0..rows.size, j in 0..i { place_of(rows[i]) <= place_of(rows[j]) }
+  prove every row in rows { @has_ending_before(user, row, end) }
+  prove every i in 0..rows.size, j in 0..i { history_key_of(rows[i]) <= history_key_of(rows[j]) }
   prove every id: Text {
     if @sessions.row(id) is some(session)
-        and @has_ended(user, (id, session), end)
+        and @has_ending_before(user, (id, session), end)
         and not rows.has((id, session)) {
       rows.size == limit
     }
@@ -96,25 +102,25 @@ pub fn State.history(self, user: Str, end: Str, limit: u8) -> List<(Text, Sessio
 
   prove every id: Text {
     if @sessions.row(id) is some(session)
-        and @has_ended(user, (id, session), end)
+        and @has_ending_before(user, (id, session), end)
         and not rows.has((id, session)) {
-      every row in rows { place_of((id, session)) <= place_of(row) }
+      every row in rows { history_key_of((id, session)) <= history_key_of(row) }
     }
   }
 
   // The store doesn't tell a proof that a row comes only once.
   if any i in 1..rows.size { rows[i].0 == rows[i - 1].0 } {
-    panic("a session has one place in the history")
+    panic("a session has one key in the history")
   }
 
-  prove every i in 1..rows.size { place_of(rows[i]) < place_of(rows[i - 1]) } by {
-    places_differ(rows[i], rows[i - 1])
+  prove every i in 1..rows.size { history_key_of(rows[i]) < history_key_of(rows[i - 1]) } by {
+    history_keys_differ(rows[i], rows[i - 1])
   }
 
   rows
 }
 
-pub proof fn places_differ(a: (Text, Session), b: (Text, Session)) {
-  require place_of(a) returns _, place_of(b) returns _
-  claim if place_of(a) == place_of(b) { a.0 == b.0 }
+pub proof fn history_keys_differ(a: (Text, Session), b: (Text, Session)) {
+  require history_key_of(a) returns _, history_key_of(b) returns _
+  claim if history_key_of(a) == history_key_of(b) { a.0 == b.0 }
 }

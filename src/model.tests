@@ -102,7 +102,7 @@ fn Model.endings(self, owner: Person) -> List<Int> {
 }
 
 // No two turns have the same one, so a location can't pass for another session's.
-fn Model.location(self) -> Text { "place {@turn}" }
+fn Model.location(self) -> Text { "location {@turn}" }
 
 fn Model.join(edit self, owner: Person, is_located: Bool) {
   if @locked.has(owner.name) {

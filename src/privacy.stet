@@ -7,7 +7,7 @@ import ./listing
 import ./policy { Policy }
 import ./replies
 import ./session { Location, Position, Session }
-import ./state { State, place_of, places_differ }
+import ./state { State, history_key_of, history_keys_differ }
 
 // Whether the user has exactly the same sessions in both.
 spec fn agree_on(a: State, b: State, user: Str) -> Bool {
@@ -142,37 +142,37 @@ proof fn same_history(a: State, b: State, user: Str, end: Str, limit: u8) {
 
   if a.history(user, end, limit) returns in_a {
     if b.history(user, end, limit) returns in_b {
-      places_a = in_a.map(row => place_of(row))
-      places_b = in_b.map(row => place_of(row))
+      keys_a = in_a.map(row => history_key_of(row))
+      keys_b = in_b.map(row => history_key_of(row))
 
       // The second page skips no session that's on the first.
-      prove every i in 0..in_a.size { is_on_or_after(places_a[i], places_b, limit) } by {
-        prove b.has_ended(user, in_a[i], end)
+      prove every i in 0..in_a.size { is_on_or_after(keys_a[i], keys_b, limit) } by {
+        prove b.has_ending_before(user, in_a[i], end)
       }
 
       // The same, the other way around.
-      prove every i in 0..in_b.size { is_on_or_after(places_b[i], places_a, limit) } by {
-        prove a.has_ended(user, in_b[i], end)
+      prove every i in 0..in_b.size { is_on_or_after(keys_b[i], keys_a, limit) } by {
+        prove a.has_ending_before(user, in_b[i], end)
       }
 
-      same_pages(places_a, places_b, limit, limit)
+      same_pages(keys_a, keys_b, limit, limit)
 
-      // A place ends in an id, so the same places mean the same sessions.
+      // A key ends in an id, so the same keys mean the same sessions.
       prove every i in 0..in_a.size { in_a[i] == in_b[i] } by {
-        prove places_a[i] == places_b[i]
-        places_differ(in_a[i], in_b[i])
+        prove keys_a[i] == keys_b[i]
+        history_keys_differ(in_a[i], in_b[i])
       }
     }
   }
 }
 
-// Whether a place is on a page, or else the page is full of later ones.
-spec fn is_on_or_after(place: Text, page: [Text], limit: Int) -> Bool {
-  page.has(place) or (page.size == limit and every other in page { place <= other })
+// Whether a key is on a page, or else the page is full of later ones.
+spec fn is_on_or_after(key: Text, page: [Text], limit: Int) -> Bool {
+  page.has(key) or (page.size == limit and every other in page { key <= other })
 }
 
 // Two pages, each latest first and skipping nothing of the other's, begin with the same `count`
-// places.
+// keys.
 proof fn same_pages(a: [Text], b: [Text], limit: Int, count: Int) {
   require a.size <= limit, b.size <= limit, count >= 0
   require every i in 0..a.size, j in 0..i { a[i] < a[j] }

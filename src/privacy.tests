@@ -94,6 +94,8 @@ test "no location is logged, even from a request that's refused" {
     expect renew(renew_at(first, "Oslo")).status() == 200
     expect renew_at(first, "Rome").status() == 401
     expect count_writes_containing("Oslo") > 0
-    for place in ["Lyon", "Narvik", "Oslo", "Rome"] { expect since.places_reached(place) == [] }
+    for location in ["Lyon", "Narvik", "Oslo", "Rome"] {
+      expect since.places_reached(location) == []
+    }
   })
 }

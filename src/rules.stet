@@ -243,7 +243,7 @@ pub State is saved_state.Stored {
       if later is not none or ended_a_year_ago(was, tx.now) { return true }
       ended_at = was.ending_by(tx.now)?.at else tx.now  // One that makes way ends now.
       history = sessions.all_by(it => it.history).under(was.user)
-      history.after((was.user, place(ended_at, id))).count() >= policy.max_history
+      history.after((was.user, history_key(ended_at, id))).count() >= policy.max_history
     })
 
     tx.guard_rule("an ending is forgotten early only behind a full history", only_past_limit)
@@ -266,7 +266,7 @@ fn ended_a_year_ago(session: Session, now: Moment) -> Bool {
 
 // Whether the change that began with `before` has started a session for the user.
 fn State.has_signed_in_since(self, before: State, user: Str) -> Bool {
-  claim result == any id: Text { before.sessions.row(id) is none and @unended(user).has(id) }
+  claim result == any id: Text { before.sessions.row(id) is none and @open_rows(user).has(id) }
 
   @sessions.all_with_key(it => it.open, user).keys().any(id => not before.sessions.has(id))
 }

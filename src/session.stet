@@ -16,7 +16,7 @@ pub type DeviceName = Text where 1 <= it.size <= longest_name
 // Where a device is said to be, such as "Lyon, France". Nothing checks that it's true.
 pub type Location = Text where 1 <= it.size <= longest_location
 
-// A token's place in its chain. The first is 0, and each replacement is one further on.
+// How far along its chain a token is. The first is 0, and each replacement is one further on.
 pub type Position = Int where it >= 0
 
 pub type Reason is Json =

@@ -19,7 +19,7 @@ pub fn State.start(
   claim if now < now + 1s { result.is_active(now) }  // Time stops in the year 20237.
 
   // The person is left within the cap, even if it has been lowered.
-  claim @unended(user).size() == min((old self).active_count(user, now) + 1, policy.max_devices)
+  claim @open_rows(user).size() == min((old self).active_count(user, now) + 1, policy.max_devices)
   claim @active_count(user, now) <= policy.max_devices
 
   // They keep as many of their other devices as fit beside it.
@@ -72,7 +72,7 @@ pub fn State.start(
         and @sessions.row(other) is some(kept)
         and kept.user == user
         and kept.ending is not none {
-      place_of((gone, was.ended(:device_limit, now))) <= place_of((other, kept))
+      history_key_of((gone, was.ended(:device_limit, now))) <= history_key_of((other, kept))
     }
   }
 
@@ -80,11 +80,11 @@ pub fn State.start(
   claim (@trimming.row(user) is none) == (@history_size(user) <= policy.max_history)
   claim @trimming.differs_only_at(old @trimming, user)
 
-  // One that has reached a deadline mustn't cost an active one its place.
+  // One that has reached a deadline mustn't cost an active one its place under the cap.
   @settle_all(user, now)
-  prove @unended(user).size() == (old self).active_count(user, now)
+  prove @open_rows(user).size() == (old self).active_count(user, now)
   @make_room(user, policy.max_devices, now)
-  spec kept = @unended(user)
+  spec kept = @open_rows(user)
   prove kept.size() == min((old self).active_count(user, now), policy.max_devices - 1)
 
   session = Session(user, device, now, policy, location)
@@ -105,12 +105,12 @@ proof fn one_more_device(
   id: Str,
   session: Session,
 ) {
-  require state.unended(user) == kept.with_entry(id, session), not kept.has(id)
+  require state.open_rows(user) == kept.with_entry(id, session), not kept.has(id)
   require every other: Text {
     if kept.get(other) is some(it) { it.is_active(now) }
   }
 
-  claim state.unended(user).size() == kept.size() + 1
+  claim state.open_rows(user).size() == kept.size() + 1
   claim state.active_sessions(user, now).without(id).size() == kept.size()
   claim state.active_count(user, now) <= kept.size() + 1
 
@@ -128,7 +128,7 @@ fn State.settle_all(edit self, user: Str, now: Moment) {
   }
 
   // That leaves just the active ones.
-  claim @unended(user) == (old self).active_sessions(user, now)
+  claim @open_rows(user) == (old self).active_sessions(user, now)
 
   ids = @sessions.all_with_key(it => it.open, user).keys()
   for done, id in ids {
@@ -146,8 +146,8 @@ fn State.settle_all(edit self, user: Str, now: Moment) {
 
 fn State.make_room(edit self, user: Str, cap: DeviceCap, now: Moment) {
   // It ends as many sessions as it takes to leave one place, and no more.
-  claim @unended(user).size() == min((old self).unended(user).size(), cap - 1)
-  claim if (old self).unended(user).size() < cap { identical(self, old self) }
+  claim @open_rows(user).size() == min((old self).open_rows(user).size(), cap - 1)
+  claim if (old self).open_rows(user).size() < cap { identical(self, old self) }
 
   // Those are this person's, and their reason is `device_limit`.
   claim every id: Text {
@@ -170,9 +170,9 @@ fn State.make_room(edit self, user: Str, cap: DeviceCap, now: Moment) {
 
   var stalest_last = @open_sessions(user).sorted_by(((_, it)) => it.renewed_at).reversed()
   while @open_count(user) >= cap {
-    invariant min((old self).unended(user).size(), cap - 1)
-      <= @unended(user).size()
-      <= (old self).unended(user).size()
+    invariant min((old self).open_rows(user).size(), cap - 1)
+      <= @open_rows(user).size()
+      <= (old self).open_rows(user).size()
 
     // The list stays in order, and has each open session. Those that have left it were the stalest.
     invariant every i in 0..stalest_last.size, j in 0..i {
@@ -196,8 +196,8 @@ fn State.make_room(edit self, user: Str, cap: DeviceCap, now: Moment) {
     }
 
     (id, _) = stalest_last.pop() else panic("every session that's counted is in the list")
-    spec before = @unended(user)
+    spec before = @open_rows(user)
     _ = @end(user, id, :device_limit, now)
-    prove @unended(user) == before.without(id)
+    prove @open_rows(user) == before.without(id)
   }
 }

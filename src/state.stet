@@ -1,4 +1,8 @@
 // What's stored. Only this module can change it, and each of its parts has one subject.
+//
+// A session is *open* until its ending is saved, and is then in its owner's *history*.
+// It's *active* if it's open and hasn't reached a deadline. To *settle* it is to save the ending
+// that a deadline has brought.
 part deadlines, ending, indexes, lookups, renewing, rules, signing_in, trimming
 
 import runtime

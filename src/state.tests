@@ -23,8 +23,7 @@ test "a lowered cap applies at the next sign-in, even if the devices are tied" {
 test "a session that ran out a year ago is deleted, even if its ending could never be saved" {
   var state = State {}
   _ = state.start("a", "ann", "phone", at(0s), Policy { idle_limit: 1h })
-  var tx = saved_state.fake_tx("", at(1h + 24h * 365))
-  handle_due(edit state, edit tx, "a")
+  state.delete_or_settle("a", at(1h + 24h * 365))
   expect not state.sessions.has("a")
 }
 
@@ -346,27 +345,30 @@ fn rule_broken_by_finishing(before: State, ids: [Str]) -> Text {
 
 // Returns Ann's one session, before and after she's locked at 1h.
 fn around_a_lock() -> (State, State) {
-  var open = State {}
-  open.sessions.insert("a", started("ann", 0s))
-  var locked = copy open
+  var unlocked = State {}
+  unlocked.sessions.insert("a", started("ann", 0s))
+  var locked = copy unlocked
   expect locked.lock("ann", at(1h)) == 1
-  (open, locked)
+  (unlocked, locked)
 }
 
 test "a lock and its endings come together, and its time is true" {
-  (open, locked) = around_a_lock()
-  expect rule_broken_by(open, locked, at(1h), "application") == ""
+  (unlocked, locked) = around_a_lock()
+  expect rule_broken_by(unlocked, locked, at(1h), "application") == ""
 
   rule = "a lock is dated once, and leaves no session open"
-  var only_locked = copy open, only_ended = copy open, moved = copy locked, backdated = copy open
+  var only_locked = copy unlocked
+  var only_ended = copy unlocked
+  var moved = copy locked
+  var backdated = copy unlocked
   only_locked.locks.put("ann", at(1h))
   expect only_ended.end("ann", "a", :account_locked, at(1h))
   moved.locks.put("ann", at(2h))
   backdated.locks.put("bo", at(0s))
-  expect rule_broken_by(open, only_locked, at(1h)) == rule
-  expect rule_broken_by(open, only_ended, at(1h)) == "only a lock ends a session as locked"
+  expect rule_broken_by(unlocked, only_locked, at(1h)) == rule
+  expect rule_broken_by(unlocked, only_ended, at(1h)) == "only a lock ends a session as locked"
   expect rule_broken_by(locked, moved, at(2h)) == rule
-  expect rule_broken_by(open, backdated, at(1h)) == rule
+  expect rule_broken_by(unlocked, backdated, at(1h)) == rule
 }
 
 test "a locked account gets no session, even from a change that unlocks it" {

@@ -16,7 +16,7 @@ fn State.trim_history(edit self, user: Str, cap: HistoryCap, batch: Int, now: Mo
         and was.ending is not none)
   }
 
-  claim @unended(user) == (old self).unended(user)
+  claim @open_rows(user) == (old self).open_rows(user)
 
   // None of them is listed ahead of one that stays.
   claim every gone: Text, other: Text {
@@ -25,7 +25,7 @@ fn State.trim_history(edit self, user: Str, cap: HistoryCap, batch: Int, now: Mo
         and @sessions.row(other) is some(kept)
         and kept.user == user
         and kept.ending is not none {
-      place_of((gone, was)) <= place_of((other, kept))
+      history_key_of((gone, was)) <= history_key_of((other, kept))
     }
   }
 
@@ -69,7 +69,7 @@ fn State.oldest_endings(self, user: Str, count: Int) -> List<Text> {
         and @sessions.row(other) is some(kept)
         and kept.user == user
         and kept.ending is not none {
-      place_of((id, session)) <= place_of((other, kept))
+      history_key_of((id, session)) <= history_key_of((other, kept))
     }
   }
 
