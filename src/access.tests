@@ -2,12 +2,9 @@
 import server/access_test { Customer }
 import server/request_search
 import server/scenarios { as_user }
-import ./clients { app_token, bearing, secrets, sign_in }
-import ./main
+import ./clients { app_token, bearing, sign_in, with_server }
 
 with scenarios
-
-fn with_server(scene: fn()) { scenarios.run(main.main, settings: secrets, scene) }
 
 fn set_up_person(name: Str) -> Customer {
   phone = as_user("{name}-phone").with_login(sign_in(name, "{name}'s phone"), "renewal_token")

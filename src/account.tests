@@ -6,22 +6,14 @@ import server/scenarios {
   Reply, anonymous, day, kill, move_clock, power_loss, start, stored_rows, wait,
 }
 import ./clients {
-  account_of, app_token, bearing, sign_out_everywhere, end_by_support, end_others, lock_account,
-  unlock_account, refusal, renew, secrets, sign_in, using,
+  account_of, app_token, bearing, end_by_support, end_others, listed, lock_account, refusal, renew,
+  sign_in, sign_out_everywhere, unlock_account, using, with_server,
 }
-import ./main
 
 with scenarios
 
-fn with_server(scene: fn()) { scenarios.run(main.main, settings: secrets, scene) }
-
 // Returns how many active and ended sessions a page has.
 fn sizes(page: Reply) -> (Int, Int) { (page.int_at("active.size"), page.int_at("ended.size")) }
-
-// Returns this field of each ending on a page.
-fn endings(page: Reply, field: Str) -> List<Text> {
-  List.filled_by(page.int_at("ended.size"), i => page.text_at("ended.{i}.{field}"))
-}
 
 fn id_of(grant: Reply) -> Text { grant.text_at("session_id") }
 
@@ -132,8 +124,8 @@ test "a new password signs out every device but the one that's kept" {
     expect why_ended(a) == "password_changed" and why_ended(c) == "password_changed"
 
     page = using(renewed).get("/sessions")
-    expect endings(page, "reason") == ["password_changed", "password_changed"]
-    expect endings(page, "ended_at") is [first, second] and first == second
+    expect listed(page, "ended", "reason") == ["password_changed", "password_changed"]
+    expect listed(page, "ended", "ended_at") is [first, second] and first == second
     expect page.json_at("active.0") == kept and renew(b).body == renewed.body
     expect sign_out_everywhere("ann", keep: b).int_at("ended") == 0
     expect renew(x).status() == 200 and renew(sign_in("ann", "d")).status() == 200
@@ -210,7 +202,7 @@ test "when two devices each end all the others at the same time, just one is lef
 }
 
 test "a lock ends every session, forgets none, and refuses sign-ins until it's lifted" {
-  scenarios.run(main.main, settings: secrets + ["MAX_HISTORY=1"], () => {
+  with_server(["MAX_HISTORY=1"], () => {
     (a, _, _) = (sign_in("ann", "a"), sign_in("ann", "b"), sign_in("ann", "c"))
     expect not using(a).get("/sessions").contains("locked_at")
     expect lock_account("ann").body == `{"ended":3}`
@@ -218,8 +210,9 @@ test "a lock ends every session, forgets none, and refuses sign-ins until it's l
     expect refused.status() == 403 and refused.text_at("error") == "account_locked"
 
     page = account_of("ann")
-    expect sizes(page) == (0, 3) and endings(page, "reason").all(it => it == "account_locked")
-    expect endings(page, "ended_at").all(it => it == page.text_at("locked_at"))
+    expect sizes(page) == (0, 3)
+      and listed(page, "ended", "reason").all(it => it == "account_locked")
+    expect listed(page, "ended", "ended_at").all(it => it == page.text_at("locked_at"))
 
     kill()
     start([])
@@ -256,7 +249,7 @@ test "someone who never signed in can be locked, and a refusal doesn't use up th
 }
 
 test "a lock outlasts every session, and nothing but an unlock lifts it" {
-  scenarios.run(main.main, settings: secrets + ["IDLE_LIMIT=2s"], () => {
+  with_server(["IDLE_LIMIT=2s"], () => {
     _ = sign_in("ann", "a")
     move_clock(1s)
     b = sign_in("ann", "b")
@@ -265,7 +258,7 @@ test "a lock outlasts every session, and nothing but an unlock lifts it" {
     expect end_by_support("ann", id_of(b)).status() == 204
     expect sign_out_everywhere("ann", keep: b).int_at("ended") == 0
     expect unlock_account("an").status() == 204
-    expect endings(account_of("ann"), "reason") == ["account_locked", "idle"]
+    expect listed(account_of("ann"), "ended", "reason") == ["account_locked", "idle"]
 
     move_clock(day * 366)
     wait(5s)
@@ -329,7 +322,7 @@ test "a repeated idempotency key skips none of these calls" {
 // memory, and also locks someone who has no session.
 test "large accounts can be taken back when memory is too full for sign-ins" {
   set_time_limit(120s)
-  scenarios.run(main.main, settings: secrets + ["MAX_DEVICES=100"], () => {
+  with_server(["MAX_DEVICES=100"], () => {
     (ann, bo, cy) = ("a".repeat(256), "\u{0}".repeat(256), "cy")
     grants = List.filled_by(100, _ => (sign_in(ann), sign_in(bo), sign_in(cy)))
     runtime.simulate_memory_shortage(true)

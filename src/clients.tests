@@ -1,6 +1,7 @@
-// The application and the devices, as the scenes play them.
+// What the scenes share: the server, and the application and the devices as they play them.
 import json
 import server/scenarios { Reply, TestClient, anonymous }
+import ./main
 
 pub const app_token = "the-application's-token-in-tests"
 
@@ -8,6 +9,11 @@ pub const secrets: List<Str> = [
   "APP_TOKEN={app_token}",
   "TOKEN_KEY=the-key-that-signs-tokens-in-these-tests",
 ]
+
+// Runs the real server on a simulated network, disk and clock, with these settings and the secrets.
+pub fn with_server(settings: [Str] = [], scene: fn()) {
+  scenarios.run(main.main, settings: secrets[..] + settings, scene)
+}
 
 pub fn bearing(token: Str) -> TestClient {
   anonymous().with_header("authorization", "Bearer {token}")
@@ -72,4 +78,9 @@ pub fn lock_account(user: Str) -> Reply {
 
 pub fn unlock_account(user: Str) -> Reply {
   bearing(app_token).post("/account/unlock", json.object().put("user", user).finish())
+}
+
+// Returns this field of each entry in a page's section, which is "active" or "ended".
+pub fn listed(page: Reply, section: Str, field: Str) -> List<Text> {
+  List.filled_by(page.int_at("{section}.size"), i => page.text_at("{section}.{i}.{field}"))
 }

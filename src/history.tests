@@ -3,24 +3,19 @@ import tasks
 import server/scenarios {
   Reply, kill, move_clock, power_loss, set_disk_fault, start, stored_rows, wait,
 }
-import ./clients { end, refusal, renew, secrets, sign_in, using }
-import ./main
+import ./clients { end, listed, refusal, renew, sign_in, using, with_server }
 
 with scenarios
 
 fn with_limits(devices: Int, history: Int, scene: fn()) {
   limits = ["MAX_DEVICES={devices}", "MAX_HISTORY={history}"]
-  scenarios.run(main.main, settings: secrets + [limits[0][..], limits[1][..]], scene)
+  with_server([limits[0][..], limits[1][..]], scene)
 }
 
 // Returns the names of the active devices, and of the ended ones on this page.
 fn devices(viewer: Reply, cursor: Str = "") -> (Text, Text) {
   page = using(viewer).get("/sessions?from={cursor}")
-  (names(page, "active"), names(page, "ended"))
-}
-
-fn names(page: Reply, section: Str) -> Text {
-  List.filled_by(page.int_at("{section}.size"), i => page.text_at("{section}.{i}.device")).join(" ")
+  (listed(page, "active", "device").join(" "), listed(page, "ended", "device").join(" "))
 }
 
 test "a sign-in forgets the oldest ending for good" {

@@ -4,14 +4,12 @@ import runtime
 import tasks
 import server/scenarios { Reply, kill, power_loss, set_disk_fault, start, stored_rows, wait }
 import ./clients {
-  account_of, app_token, bearing, lock_account, refusal, renew, renew_at, secrets, sign_in,
-  sign_in_at, using,
+  account_of, app_token, bearing, listed, lock_account, refusal, renew, renew_at, secrets, sign_in,
+  sign_in_at, using, with_server,
 }
 import ./main
 
 with scenarios
-
-fn with_server(scene: fn()) { scenarios.run(main.main, settings: secrets, scene) }
 
 const longest: Text = "é".repeat(32)
 
@@ -35,10 +33,8 @@ fn bad_bodies() -> List<Text> {
 // Returns each device in one section of a page, with its location in JSON, as in
 // `a "Lyon", b null`.
 fn locations(page: Reply, section: Str = "active") -> Text {
-  entries = List.filled_by(page.int_at("{section}.size"), i => {
-    "{page.text_at("{section}.{i}.device")} {page.json_at("{section}.{i}.location")}"
-  })
-
+  var entries = listed(page, section, "device")
+  for i in 0..entries.size { entries[i] += " " + page.json_at("{section}.{i}.location") }
   entries.join(", ")
 }
 
@@ -115,7 +111,7 @@ test "a renewal with a bad body spends no token" {
 }
 
 test "a location has no say in which device makes way, and stays once its session ends" {
-  scenarios.run(main.main, settings: secrets + ["MAX_DEVICES=2"], () => {
+  with_server(["MAX_DEVICES=2"], () => {
     (a, b) = (sign_in_at("ann", "a", "Lyon"), sign_in_at("ann", "b", "Oslo"))
     expect renew_at(a, "Rome").status() == 200
     c = sign_in_at("ann", "c", "Oslo")

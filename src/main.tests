@@ -6,13 +6,11 @@ import server/scenarios {
   kill, start, stored_rows,
 }
 import ./clients {
-  account_of, app_token, bearing, end, end_others, refusal, renew, renew_at, secrets, sign_in,
-  using,
+  account_of, app_token, bearing, end, end_others, listed, refusal, renew, renew_at, sign_in, using,
+  with_server,
 }
 
 with scenarios
-
-fn with_server(scene: fn()) { scenarios.run(main, settings: secrets, scene) }
 
 test "the application starts a session, which survives a crash" {
   with_server(() => {
@@ -193,7 +191,7 @@ test "a late retry ends the chain, whatever its idempotency key" {
 }
 
 test "with no grace period, no retry is forgiven" {
-  scenarios.run(main, settings: secrets + ["GRACE_PERIOD=0"], () => {
+  with_server(["GRACE_PERIOD=0"], () => {
     first = sign_in("ann")
     expect renew(first).status() == 200
     expect refusal(renew(first)) == "token_reused"
@@ -251,7 +249,7 @@ test "an idle session stays ended when the clock is set back" {
 }
 
 test "new settings don't extend a session that has started" {
-  scenarios.run(main, settings: secrets + ["LIFETIME=1h"], () => {
+  with_server(["LIFETIME=1h"], () => {
     first = sign_in("ann")
     kill()
     start(["LIFETIME=30d"])
@@ -285,7 +283,7 @@ test "a new grace period applies at once" {
 }
 
 test "a longer grace period forgives a retry that the old one wouldn't" {
-  scenarios.run(main, settings: secrets + ["GRACE_PERIOD=1s"], () => {
+  with_server(["GRACE_PERIOD=1s"], () => {
     first = sign_in("ann")
     second = renew(first)
     wait(2s)
@@ -297,7 +295,7 @@ test "a longer grace period forgives a retry that the old one wouldn't" {
 }
 
 test "a longer idle limit doesn't revive a session that ran out while the service was down" {
-  scenarios.run(main, settings: secrets + ["IDLE_LIMIT=2s"], () => {
+  with_server(["IDLE_LIMIT=2s"], () => {
     grant = sign_in("ann")
     kill()
     wait(3s)
@@ -310,7 +308,7 @@ test "a longer idle limit doesn't revive a session that ran out while the servic
 }
 
 test "neither a retry nor an access token keeps a session from going idle" {
-  scenarios.run(main, settings: secrets + ["IDLE_LIMIT=10m", "GRACE_PERIOD=1h"], () => {
+  with_server(["IDLE_LIMIT=10m", "GRACE_PERIOD=1h"], () => {
     first = sign_in("ann")
     second = renew(first)
     expect second.text_at("access_expires_at") == second.text_at("renew_before")
@@ -428,7 +426,7 @@ test "someone else's session looks like one that doesn't exist" {
 }
 
 test "names that are nearly the same are different people" {
-  scenarios.run(main, settings: secrets + ["MAX_DEVICES=1"], () => {
+  with_server(["MAX_DEVICES=1"], () => {
     names: List<Str> = ["zoe", "Zoe", "zoe ", "zoe\u{0}", "zoe\u{0}8", "zoe\u{308}", "zo\u{eb}"]
     people = names.map(name => (sign_in(name), sign_in(name)))
     for (earlier, later) in people {
@@ -489,7 +487,7 @@ test "a retry gets its replacement even if the disk has filled since the renewal
 }
 
 test "at the cap, a new device takes the place of the one renewed longest ago" {
-  scenarios.run(main, settings: secrets + ["MAX_DEVICES=2"], () => {
+  with_server(["MAX_DEVICES=2"], () => {
     bo = sign_in("bo")
     first = sign_in("ann", "laptop")
     phone = sign_in("ann", "phone")
@@ -515,9 +513,8 @@ test "a lowered cap waits for the next sign-in, which ends the stalest devices t
 
     _ = sign_in("ann", "d")
     page = account_of("ann")
-    expect page.int_at("active.size") == 2 and page.int_at("ended.size") == 2
-    expect [0, 1].map(i => page.text_at("active.{i}.device")) == ["d", "a"]
-    expect [0, 1].map(i => page.text_at("ended.{i}.id"))
+    expect listed(page, "active", "device") == ["d", "a"]
+    expect listed(page, "ended", "id")
       == [b, c].map(it => it.text_at("session_id")).sorted().reversed()
     expect [0, 1].all(i => page.text_at("ended.{i}.reason") == "device_limit")
     expect page.text_at("ended.0.ended_at") == page.text_at("ended.1.ended_at")
@@ -525,7 +522,7 @@ test "a lowered cap waits for the next sign-in, which ends the stalest devices t
 }
 
 test "sessions from before a new TOKEN_KEY still count toward the cap, and can be ended" {
-  scenarios.run(main, settings: secrets + ["MAX_DEVICES=2"], () => {
+  with_server(["MAX_DEVICES=2"], () => {
     _ = sign_in("ann", "a")
     wait(1s)
     _ = sign_in("ann", "b")
@@ -533,15 +530,14 @@ test "sessions from before a new TOKEN_KEY still count toward the cap, and can b
     reply = end_others(sign_in("ann", "c"))
     expect reply.status() == 200 and reply.body == `{"ended":1}`
     page = account_of("ann")
-    expect page.int_at("active.size") == 1 and page.int_at("ended.size") == 2
-    expect page.text_at("active.0.device") == "c"
-    expect [0, 1].map(i => page.text_at("ended.{i}.device")) == ["b", "a"]
-    expect [0, 1].map(i => page.text_at("ended.{i}.reason")) == ["revoked", "device_limit"]
+    expect listed(page, "active", "device") == ["c"]
+    expect listed(page, "ended", "device") == ["b", "a"]
+    expect listed(page, "ended", "reason") == ["revoked", "device_limit"]
   })
 }
 
 test "sign-ins at the same time don't get past the cap" {
-  scenarios.run(main, settings: secrets + ["MAX_DEVICES=2"], () => {
+  with_server(["MAX_DEVICES=2"], () => {
     grants = simulate(only: [], () => tasks.map_index(4, _ => sign_in("ann")))
     expect grants.count(grant => renew(grant).status() == 200) == 2
   })
@@ -600,7 +596,7 @@ test "the jobs catch up within a minute after a full disk has room again" {
 // These run many times, with a crash, a power loss, a full disk or a failed sync at each write.
 test "whatever fails, a retry gets the replacement that was sent, if one was" {
   set_time_limit(120s)
-  scenarios.run(main, settings: secrets + ["GRACE_PERIOD=7d"], () => {
+  with_server(["GRACE_PERIOD=7d"], () => {
     first = sign_in("ann")
     attempt = simulate(() => renew(first))
     retry = renew(first)
@@ -613,7 +609,7 @@ test "whatever fails, a retry gets the replacement that was sent, if one was" {
 // A retry writes nothing itself, so it mustn't be answered before the renewal is safely on disk.
 test "whatever fails, a replacement that any of several tabs was sent still works" {
   set_time_limit(120s)
-  scenarios.run(main, settings: secrets + ["GRACE_PERIOD=7d"], () => {
+  with_server(["GRACE_PERIOD=7d"], () => {
     first = sign_in("ann")
     replies = simulate(() => tasks.map_index(2, _ => renew(first)))
     power_loss()
@@ -643,7 +639,7 @@ test "whatever fails, a chain that was reported as ended stays ended" {
 
 test "whatever fails, a device makes way only if the new one is saved" {
   set_time_limit(120s)
-  scenarios.run(main, settings: secrets + ["MAX_DEVICES=1"], () => {
+  with_server(["MAX_DEVICES=1"], () => {
     phone = sign_in("ann", "phone")
     laptop = simulate(() => sign_in("ann", "laptop"))
     power_loss()

@@ -3,10 +3,9 @@
 import json
 import server/scenarios { Reply, checkpoint, kill, move_clock, set_disk_fault, start }
 import ./clients {
-  account_of, end, end_by_support, end_others, lock_account, refusal, renew, secrets, sign_in,
-  sign_in_at, sign_out_everywhere, unlock_account, using,
+  account_of, end, end_by_support, end_others, lock_account, refusal, renew, sign_in, sign_in_at,
+  sign_out_everywhere, unlock_account, using, with_server,
 }
-import ./main
 
 with scenarios
 
@@ -290,7 +289,7 @@ fn Model.compare_list(self, owner: Person, reply: Reply) {
 
 fn play(history: History, actions: [Action]) {
   max_history = "MAX_HISTORY={history.limit}"
-  scenarios.run(main.main, settings: secrets + limits + [max_history[..]], () => {
+  with_server(limits + [max_history[..]], () => {
     var model = Model { max_history: history.limit }
     model.join(:ann, false)
     for action in actions {

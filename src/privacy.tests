@@ -4,15 +4,13 @@ import server/scenarios {
 }
 import server/two_worlds
 import ./clients {
-  app_token, end, lock_account, renew, renew_at, secrets, sign_in, sign_in_at, using,
+  app_token, end, lock_account, renew, renew_at, sign_in, sign_in_at, using, with_server,
 }
-import ./main
 
 with scenarios
 
-fn with_server(scene: fn()) {
-  scenarios.run(main.main, settings: secrets + ["MAX_DEVICES=2"], scene)
-}
+// Under this cap, the outsider's 53 sign-ins leave a history of more than one page.
+fn with_two_devices_each(scene: fn()) { with_server(["MAX_DEVICES=2"], scene) }
 
 fn holder(name: Str, grant: Reply, token: Str) -> TestClient {
   as_user(name).with_header("authorization", "Bearer {grant.text_at(token)}")
@@ -21,7 +19,7 @@ fn holder(name: Str, grant: Reply, token: Str) -> TestClient {
 // The outsider's name is the start of Ann's, so that their sessions are neighbors in each index.
 test "nobody else can tell that Ann has signed in, or that a session of hers has ended" {
   set_time_limit(120s)
-  two_worlds.run(with_server, worlds => {
+  two_worlds.run(with_two_devices_each, worlds => {
     ann = sign_in("ann", "laptop")
     for _ in 0..51 { _ = sign_in("an", "old phone") }
     (phone, laptop) = (sign_in("an", "phone"), sign_in("an", "laptop"))
@@ -48,7 +46,7 @@ test "nobody else can tell that Ann has signed in, or that a session of hers has
 
 test "nobody else can tell that Ann is locked" {
   set_time_limit(120s)
-  two_worlds.run(with_server, worlds => {
+  two_worlds.run(with_two_devices_each, worlds => {
     _ = sign_in("ann")
     (phone, laptop) = (sign_in("an", "phone"), sign_in("an", "laptop"))
     _ = worlds.secretly(
@@ -67,7 +65,7 @@ test "nobody else can tell that Ann is locked" {
 
 test "nobody else can tell where Ann's devices are" {
   set_time_limit(120s)
-  two_worlds.run(with_server, worlds => {
+  two_worlds.run(with_two_devices_each, worlds => {
     (ann, anns_phone) = (sign_in("ann", "laptop"), sign_in_at("ann", "phone", "Lyon"))
     (phone, laptop) = (sign_in_at("an", "phone", "Lyon"), sign_in("an", "laptop"))
     _ = worlds.secretly(
@@ -85,7 +83,7 @@ test "nobody else can tell where Ann's devices are" {
 }
 
 test "no location is logged, even from a request that's refused" {
-  with_server(() => {
+  with_two_devices_each(() => {
     since = checkpoint()
     too_long = "Narvik".repeat(11)
     first = sign_in_at("ann", "phone", "Lyon")
