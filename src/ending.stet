@@ -11,10 +11,6 @@ pub fn State.end(edit self, user: Str, id: Str, reason: Reason, now: Moment) -> 
     (old @sessions).row(id) is some(was) and @sessions.row(id) == was.ended(reason, now)
   }
 
-  claim if result {
-    @sessions.row(id) is some(ended) and ended.ending is not none
-  }
-
   claim if not result { @sessions.row(id) == (old @sessions).row(id) }
 
   // Their other devices stay as they are.

@@ -17,10 +17,6 @@ fn before_start(scene: fn()) {
   scenarios.run(main.main, autostart: false, settings: secrets, scene)
 }
 
-test "an APP_TOKEN of one letter stops the service" {
-  before_start(() => { expect complaint("APP_TOKEN=a") is not none })
-}
-
 // The host refuses a key of under 16 bytes itself, and its fake fails the test.
 table Secret | variable: Str | least: Int | shortest_tried: Int {
   app_token  | "APP_TOKEN"   | 16         | 1
